@@ -1,0 +1,21 @@
+# Notes
+
+## Open questions
+- **Do walls have a thickness?** SPEC.md says that neighbors share a face, so outlines are taken to
+  run along the middle of walls and slabs. If a plan draws the inner faces of rooms instead, the
+  walls between them are unassigned space, and the rooms aren't neighbors.
+- **What is a claim outside the building?** SPEC.md has no place for it among singly claimed,
+  disputed and unassigned space. It's reported as a conflict of its own, and is in none of the three.
+- **Are units that overlap neighbors?** Only where one ends and the other begins. The overlap itself
+  is a double claim, and not a shared wall.
+- **Which neighbors does an amendment affect?** Those that share a face with space that changes
+  hands. A unit that only touches some other side of a unit that grows or shrinks isn't listed.
+
+## Rules that must always hold
+1. Every cubic centimeter of the building is in exactly one box, and that box names exactly the
+   units whose outlines take it in. No double claim or gap is missed, and none is made up.
+2. Singly claimed, disputed and unassigned space add up exactly to the building's volume.
+3. Units are neighbors only if they share a face with positive area. An edge or a corner isn't enough.
+4. Redrawing the same space with different boxes is never reported as a transfer.
+5. No space changes hands without being listed, and no neighbor of that space is left out.
+6. An outline that can't be read in exactly one way is refused, and never guessed at.
