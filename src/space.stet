@@ -1,0 +1,84 @@
+// Boxes whose faces are parallel to the axes, in whole centimeters. Heights are on the z axis.
+
+// The plans set no limit. This one is the largest power of ten at which every volume fits an i128.
+pub const reach = 1_000_000_000_000
+
+pub type Coordinate = Int where -reach <= it <= reach
+pub type Axis = x | y | z
+
+// The centimeters from `low` up to `high`.
+pub data Span { low: Coordinate, high: Coordinate } where low < high
+
+pub data Box { x: Span, y: Span, z: Span }
+
+// One cubic centimeter, named by its lowest corner. Claims describe space as a set of these.
+pub spec data Cube { x: Int, y: Int, z: Int }
+
+pub spec fn Span.has(self, at: Int) -> Bool { @low <= at < @high }
+
+pub spec fn Box.has(self, cube: Cube) -> Bool {
+  @x.has(cube.x) and @y.has(cube.y) and @z.has(cube.z)
+}
+
+pub fn Span.length(self) -> Int { @high - @low }
+
+pub fn Span.overlaps(self, other: Span) -> Bool { @low < other.high and other.low < @high }
+
+pub fn Span.encloses(self, other: Span) -> Bool { @low <= other.low and other.high <= @high }
+
+// Returns true if a cut at `at` would leave something on both sides.
+pub fn Span.straddles(self, at: Int) -> Bool { @low < at < @high }
+
+// The box that holds every other.
+pub fn everywhere() -> Box {
+  all = Span { low: -reach, high: reach }
+  Box { x: all, y: all, z: all }
+}
+
+pub fn Box.along(self, axis: Axis) -> Span {
+  match axis {
+    :x => @x
+    :y => @y
+    :z => @z
+  }
+}
+
+pub fn Box.with_span(self, axis: Axis, span: Span) -> Box {
+  match axis {
+    :x => Box { ..self, x: span }
+    :y => Box { ..self, y: span }
+    :z => Box { ..self, z: span }
+  }
+}
+
+// In cubic centimeters.
+pub fn Box.volume(self) -> i128 { i128(@x.length()) * @y.length() * @z.length() }
+
+pub fn Box.overlaps(self, other: Box) -> Bool {
+  claim result == any cube: Cube { @has(cube) and other.has(cube) }
+
+  spec corner = Cube {
+    x: max(@x.low, other.x.low),
+    y: max(@y.low, other.y.low),
+    z: max(@z.low, other.z.low),
+  }
+
+  overlaps = @x.overlaps(other.x) and @y.overlaps(other.y) and @z.overlaps(other.z)
+  prove if overlaps { @has(corner) and other.has(corner) }
+  overlaps
+}
+
+pub fn Box.encloses(self, other: Box) -> Bool {
+  @x.encloses(other.x) and @y.encloses(other.y) and @z.encloses(other.z)
+}
+
+// Cuts the box in two, and returns the lower half first.
+pub fn Box.split(self, axis: Axis, at: Coordinate) -> (Box, Box) {
+  require @along(axis).straddles(at)
+
+  claim every cube: Cube { @has(cube) == (result.0.has(cube) or result.1.has(cube)) }
+  claim every cube: Cube { not (result.0.has(cube) and result.1.has(cube)) }
+
+  span = @along(axis)
+  (@with_span(axis, Span { ..span, high: at }), @with_span(axis, Span { ..span, low: at }))
+}
