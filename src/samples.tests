@@ -15,3 +15,33 @@ pub fn box(
     z: Span { low: floor, high: ceiling },
   }
 }
+
+// Generated boxes lie within a few centimeters of the origin, so that they often meet.
+pub type Start = Int where -2 <= it <= 1
+pub type Length = Int where 1 <= it <= 3
+pub data SmallBox { x: Start, y: Start, z: Start, width: Length, depth: Length, height: Length }
+
+pub fn SmallBox.box(self) -> Box { box(@x, @x + @width, @y, @y + @depth, @z, @z + @height) }
+
+// The lowest corner of a cubic centimeter.
+pub type Spot = (Int, Int, Int)
+
+// Every spot that a SmallBox can reach.
+pub fn small_spots() -> List<Spot> { spots_in(box(-2, 4, -2, 4, -2, 4)) }
+
+pub fn spots_in(within: Box) -> List<Spot> {
+  var spots = List<Spot>()
+  for z in within.z.low..within.z.high {
+    for y in within.y.low..within.y.high {
+      for x in within.x.low..within.x.high { spots.push((x, y, z)) }
+    }
+  }
+
+  spots
+}
+
+pub fn holds(within: Box, spot: Spot) -> Bool {
+  within.x.low <= spot.0 < within.x.high
+    and within.y.low <= spot.1 < within.y.high
+    and within.z.low <= spot.2 < within.z.high
+}

@@ -1,0 +1,111 @@
+// Divides overlapping, labeled boxes into cells that don't overlap. Space is cut in two, again and
+// again, until no box has a face inside a part.
+import ./space { Axis, Box, Coordinate, Cube }
+
+pub data Piece<L> { label: L, box: Box }
+
+// A box that lies wholly inside the space of each of its labels, and outside that of any other.
+pub data Cell<L: Key> { box: Box, labels: Set<L> }
+
+pub spec fn covers<L: Key>(pieces: [Piece<L>], label: L, cube: Cube) -> Bool {
+  any piece in pieces { piece.label == label and piece.box.has(cube) }
+}
+
+// Divides all of space, so the cells with no labels are what lies around the pieces.
+pub fn divide<L: Key + Copy + Owned>(pieces: [Piece<L>]) -> List<Cell<L>> {
+  claim every cube: Cube {
+    result.count(cell => cell.box.has(cube)) == if space.everywhere().has(cube) { 1 } else { 0 }
+  }
+
+  claim every cell in result {
+    every cube: Cube {
+      every label: L {
+        if cell.box.has(cube) { cell.labels.has(label) == covers(pieces, label, cube) }
+      }
+    }
+  }
+
+  divide_within(space.everywhere(), Set<L>(), pieces)
+}
+
+// `settled` has the labels that are already known to cover all of `region`.
+fn divide_within<L: Key + Copy + Owned>(
+  region: Box,
+  settled: Set<L>,
+  pieces: [Piece<L>],
+) -> List<Cell<L>> {
+  claim every cube: Cube {
+    result.count(cell => cell.box.has(cube)) == if region.has(cube) { 1 } else { 0 }
+  }
+
+  claim every cell in result {
+    every cube: Cube {
+      every label: L {
+        if cell.box.has(cube) {
+          region.has(cube)
+            and cell.labels.has(label) == (settled.has(label) or covers(pieces, label, cube))
+        }
+      }
+    }
+  }
+
+  (labels, undecided) = narrow(region, settled, pieces)
+  if undecided.is_empty() { return [Cell { box: region, labels }] }
+
+  cut = best_cut(region, undecided.map(piece => piece.box))
+  (lower, upper) = region.split(cut.axis, cut.at)
+  divide_within(lower, labels, undecided) + divide_within(upper, labels, undecided)
+}
+
+// Settles the labels of the pieces that cover all of `region`, and returns the pieces that still
+// matter there.
+fn narrow<L: Key + Copy + Owned>(
+  region: Box,
+  settled: Set<L>,
+  pieces: [Piece<L>],
+) -> (Set<L>, List<Piece<L>>) {
+  claim every cube: Cube {
+    every label: L {
+      if region.has(cube) {
+        (result.0.has(label) or covers(result.1, label, cube))
+          == (settled.has(label) or covers(pieces, label, cube))
+      }
+    }
+  }
+
+  var labels = copy settled
+  for piece in pieces {
+    if piece.box.encloses(region) { labels.add(piece.label) }
+  }
+
+  undecided = pieces.filter(piece => piece.box.overlaps(region) and not labels.has(piece.label))
+  (labels, undecided)
+}
+
+// `load` is the number of boxes on the fuller side.
+data Cut { axis: Axis, at: Coordinate, load: Size }
+
+// The choice of cut affects only the speed. Each one halves the faces that are left on its axis, so
+// the recursion is shallow for any input.
+fn best_cut(region: Box, boxes: [Box]) -> Cut {
+  cuts = Axis.all.filter_map(axis => median_cut(region, boxes, axis))
+  cuts.min_by(cut => cut.load) else panic("a box that covers part of a region has a face inside it")
+}
+
+fn median_cut(region: Box, boxes: [Box], axis: Axis) -> Cut? {
+  spans = boxes.map(box => box.along(axis))
+  var faces = List<Coordinate>()
+  for span in spans {
+    for at in [span.low, span.high] {
+      if region.along(axis).straddles(at) { faces.push(at) }
+    }
+  }
+
+  faces.sort()
+  at = try faces.get(faces.size / 2)
+  Cut {
+    axis,
+    at,
+    load: max(spans.count(span => span.low < at), spans.count(span => span.high > at)),
+  }
+}

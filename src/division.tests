@@ -1,0 +1,27 @@
+import ./samples { SmallBox, box, holds, small_spots }
+
+type Color = red | green | blue
+
+test "each spot is in one cell, which has the labels of the pieces there" (
+  drawn: List<(Color, SmallBox)>,
+) {
+  pieces = drawn.map(((label, small)) => Piece { label, box: small.box() })
+  cells = divide(pieces)
+  for spot in small_spots() {
+    labels = Set.of(pieces.filter(piece => holds(piece.box, spot)).map(piece => piece.label))
+    expect cells.filter(cell => holds(cell.box, spot)).map(cell => cell.labels) == [labels]
+  }
+}
+
+test "a block of flats makes at most two cells for each flat" {
+  var pieces = List<Piece<Int>>()
+  for level in 0..10 {
+    for door in 0..10 {
+      width = 500 + level
+      flat = box(door * width, (door + 1) * width, 0, 900, level * 300, (level + 1) * 300)
+      pieces.push(Piece { label: pieces.size, box: flat })
+    }
+  }
+
+  expect divide(pieces).count(cell => not cell.labels.is_empty()) <= 2 * pieces.size
+}
