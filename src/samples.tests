@@ -45,3 +45,5 @@ pub fn holds(within: Box, spot: Spot) -> Bool {
     and within.y.low <= spot.1 < within.y.high
     and within.z.low <= spot.2 < within.z.high
 }
+
+pub fn box_at(spot: Spot) -> Box { box(spot.0, spot.0 + 1, spot.1, spot.1 + 1, spot.2, spot.2 + 1) }

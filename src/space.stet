@@ -51,6 +51,9 @@ pub fn Box.with_span(self, axis: Axis, span: Span) -> Box {
   }
 }
 
+// A key that sorts boxes from the bottom up.
+pub fn Box.position(self) -> (Int, Int, Int) { (@z.low, @y.low, @x.low) }
+
 // In cubic centimeters.
 pub fn Box.volume(self) -> i128 { i128(@x.length()) * @y.length() * @z.length() }
 
