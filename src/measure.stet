@@ -18,13 +18,64 @@ spec fn cubes_in_column(is_in: fn(Cube) -> Bool, x: Int, y: Int) -> Int {
 }
 
 // Each cube that passes `is_in` is in exactly one of the boxes, and no other cube is in any.
-pub spec fn tiles(boxes: [Box], is_in: fn(Cube) -> Bool) -> Bool {
+spec fn tiles(boxes: [Box], is_in: fn(Cube) -> Bool) -> Bool {
   every cube: Cube {
     boxes.count(box => box.has(cube)) == if is_in(cube) { 1 } else { 0 }
   }
 }
 
-pub proof fn tiles_add_up(boxes: [Box], is_in: fn(Cube) -> Bool) {
+// If some items divide a space, and `keep` picks those that lie in a part of it, then the items
+// that are kept divide that part, and have its volume.
+pub proof fn selection_adds_up<T: Exact>(
+  items: [T],
+  box_of: fn(T) -> Box,
+  keep: fn(T) -> Bool,
+  is_in: fn(Cube) -> Bool,
+) {
+  require every cube: Cube {
+    if is_in(cube) { items.count(item => box_of(item).has(cube)) == 1 }
+  }
+
+  require every item in items {
+    every cube: Cube {
+      if box_of(item).has(cube) { keep(item) == is_in(cube) }
+    }
+  }
+
+  claim every cube: Cube {
+    items.filter(keep).count(item => box_of(item).has(cube)) == if is_in(cube) { 1 } else { 0 }
+  }
+
+  claim items.filter(keep).sum(item => box_of(item).volume()) == cubes_where(is_in)
+
+  prove every cube: Cube {
+    items.filter(keep).count(item => box_of(item).has(cube)) == if is_in(cube) { 1 } else { 0 }
+  } by {
+    count_after_filter(items, keep, item => box_of(item).has(cube), is_in(cube))
+  }
+
+  prove every cube: Cube {
+    items.filter(keep).map(box_of).count(box => box.has(cube))
+      == items.filter(keep).count(item => box_of(item).has(cube))
+  }
+
+  tiles_add_up(items.filter(keep).map(box_of), is_in)
+}
+
+proof fn count_after_filter<T: Exact>(
+  items: [T],
+  keep: fn(T) -> Bool,
+  is_counted: fn(T) -> Bool,
+  are_kept: Bool,
+) {
+  require every item in items {
+    if is_counted(item) { keep(item) == are_kept }
+  }
+
+  claim items.filter(keep).count(is_counted) == if are_kept { items.count(is_counted) } else { 0 }
+}
+
+proof fn tiles_add_up(boxes: [Box], is_in: fn(Cube) -> Bool) {
   require tiles(boxes, is_in)
   claim boxes.sum(box => box.volume()) == cubes_where(is_in)
 

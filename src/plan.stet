@@ -1,6 +1,7 @@
 // A building and its units, each as a list of boxes that may overlap.
 import json { Json }
-import ./space { Box }
+import ./division { Piece, covers }
+import ./space { Box, Cube }
 
 pub type Kind = apartment | cellar | common
 
@@ -9,3 +10,56 @@ pub Kind is Json
 pub data Unit { name: Text, kind: Kind, boxes: List<Box> }
 
 pub data Plan { building: List<Box>, units: List<Unit> }
+
+pub spec fn Plan.is_inside(self, cube: Cube) -> Bool {
+  any box in @building { box.has(cube) }
+}
+
+pub spec fn Plan.gives(self, name: Text, cube: Cube) -> Bool {
+  any unit in @units {
+    unit.name == name and any box in unit.boxes { box.has(cube) }
+  }
+}
+
+pub spec fn Plan.is_claimed(self, cube: Cube) -> Bool {
+  any name: Text { @gives(name, cube) }
+}
+
+// What a box in a plan belongs to.
+pub type Label = building | unit(Text)
+
+pub fn Plan.pieces(self) -> List<Piece<Label>> {
+  claim every cube: Cube { covers(result, Label.building, cube) == @is_inside(cube) }
+  claim every cube: Cube {
+    every name: Text { covers(result, Label.unit(name), cube) == @gives(name, cube) }
+  }
+
+  @building.map(box => Piece { label: Label.building, box })
+    + @units.flat_map(unit => unit.boxes.map(box => Piece { label: Label.unit(unit.name), box }))
+}
+
+// What a plan says of some space.
+pub data Holding { is_inside: Bool, claimants: Set<Text> }
+
+pub spec fn Holding.describes(self, plan: Plan, cube: Cube) -> Bool {
+  @is_inside == plan.is_inside(cube)
+    and every name: Text { @claimants.has(name) == plan.gives(name, cube) }
+}
+
+pub fn Holding.of(labels: Set<Label>) -> Holding {
+  claim result.is_inside == labels.has(:building)
+  claim every name: Text { result.claimants.has(name) == labels.has(:unit(name)) }
+
+  var claimants = Set<Text>()
+  for label in labels {
+    invariant every name: Text {
+      claimants.has(name) == (labels.has(:unit(name)) and not _rest.has(:unit(name)))
+    }
+
+    if label is :unit(name) { claimants.add(name) }
+  }
+
+  Holding { is_inside: labels.has(:building), claimants }
+}
+
+pub fn Holding.is_open_air(self) -> Bool { not @is_inside and @claimants.is_empty() }

@@ -46,4 +46,6 @@ pub fn holds(within: Box, spot: Spot) -> Bool {
     and within.z.low <= spot.2 < within.z.high
 }
 
-pub fn box_at(spot: Spot) -> Box { box(spot.0, spot.0 + 1, spot.1, spot.1 + 1, spot.2, spot.2 + 1) }
+pub fn box_at(spot: Spot) -> Box {
+  box(spot.0, spot.0 + 1, spot.1, spot.1 + 1, spot.2, spot.2 + 1)
+}

@@ -1,0 +1,30 @@
+// A slow, obvious model of SPEC.md, which looks at one cubic centimeter at a time.
+import ./plan { Plan, Unit }
+import ./samples { SmallBox, Spot, holds }
+
+pub type Who = a | b | c | d
+
+// A generated plan. Its units may overlap themselves and each other, and leave the building.
+pub data Sketch { building: List<SmallBox>, claims: List<(Who, SmallBox)> }
+
+pub fn Sketch.plan(self) -> Plan {
+  var units = List<Unit>()
+  for who, claims in @claims.group_by(drawn => drawn.0) {
+    units.push(Unit { name: who.name, kind: :apartment, boxes: claims.map(drawn => drawn.1.box()) })
+  }
+
+  Plan { building: @building.map(small => small.box()), units }
+}
+
+pub fn Sketch.is_inside(self, spot: Spot) -> Bool {
+  @building.any(small => holds(small.box(), spot))
+}
+
+pub fn Sketch.gives(self, who: Who, spot: Spot) -> Bool {
+  @claims.any(((owner, small)) => owner == who and holds(small.box(), spot))
+}
+
+// In alphabetical order.
+pub fn Sketch.claimants(self, spot: Spot) -> List<Text> {
+  Who.all.filter(who => @gives(who, spot)).map(who => "{who.name}")
+}

@@ -1,0 +1,46 @@
+// Says who claims each part of a building.
+import ./division
+import ./measure
+import ./plan { Holding, Plan }
+import ./space { Box, Cube }
+
+// A box that has the same holding throughout.
+pub data Lot { box: Box, holding: Holding }
+
+pub type Register { pub readonly plan: Plan, pub readonly lots: List<Lot> }
+  // Whatever is in the building or is claimed is in exactly one lot, and nothing else is in any.
+  claim every cube: Cube {
+    @lots.count(lot => lot.box.has(cube))
+      == if @plan.is_inside(cube) or @plan.is_claimed(cube) { 1 } else { 0 }
+  }
+
+  // A lot names exactly the units that claim it.
+  claim every lot in @lots {
+    every cube: Cube {
+      if lot.box.has(cube) { lot.holding.describes(@plan, cube) }
+    }
+  }
+
+pub fn Register.new(take plan: Plan) -> Register {
+  claim identical(result.plan, old plan)
+
+  cells = division.divide(plan.pieces())
+  all_lots = cells.map(cell => Lot { box: cell.box, holding: Holding.of(cell.labels) })
+  prove every lot in all_lots {
+    every cube: Cube {
+      if lot.box.has(cube) { lot.holding.describes(plan, cube) }
+    }
+  }
+
+  prove every cube: Cube {
+    all_lots.count(lot => lot.box.has(cube)) == cells.count(cell => cell.box.has(cube))
+  }
+
+  proof measure.selection_adds_up(
+    all_lots,
+    lot => lot.box,
+    lot => not lot.holding.is_open_air(),
+    cube => plan.is_inside(cube) or plan.is_claimed(cube),
+  )
+  Register { plan, lots: all_lots.filter(lot => not lot.holding.is_open_air()) }
+}
