@@ -63,3 +63,6 @@ pub fn Holding.of(labels: Set<Label>) -> Holding {
 }
 
 pub fn Holding.is_open_air(self) -> Bool { not @is_inside and @claimants.is_empty() }
+
+// The claimants, in an order that doesn't depend on the drawing.
+pub fn Holding.names(self) -> List<Text> { @claimants.keys().sorted() }

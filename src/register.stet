@@ -3,6 +3,7 @@ import ./division
 import ./measure
 import ./plan { Holding, Plan }
 import ./space { Box, Cube }
+import ./tidy
 
 // A box that has the same holding throughout.
 pub data Lot { box: Box, holding: Holding }
@@ -43,4 +44,18 @@ pub fn Register.new(take plan: Plan) -> Register {
     cube => plan.is_inside(cube) or plan.is_claimed(cube),
   )
   Register { plan, lots: all_lots.filter(lot => not lot.holding.is_open_air()) }
+}
+
+// All the space that has one holding.
+pub data Region { holding: Holding, boxes: List<Box> }
+
+// The regions and their boxes are lowest first, and don't depend on how the plan was drawn.
+pub fn Register.regions(self) -> List<Region> {
+  groups = @lots.group_by(lot => (lot.holding.is_inside, lot.holding.names()))
+  groups
+    .map((_, lots) => Region {
+      holding: lots[0].holding,
+      boxes: tidy.redraw(lots.map(lot => lot.box)),
+    })
+    .sorted_by(region => region.boxes[0].position())
 }
