@@ -2,18 +2,22 @@
 import cli
 import io
 import ./boxes_report
+import ./check_report
 import ./plan { Plan }
 import ./plan_file
 import ./register { Register }
+import ./volumes
 
 // Checks who claims each part of a building. Plans are JSON files, in centimeters.
 type Command =
+  | check(plan: cli.File)  // report volumes, conflicts, and shared walls and floors
   | boxes(plan: cli.File)  // list the building's boxes, and who claims each
 
 Command is cli.Cli
 
 table Exit    | code: u8 {
   all_clear   | 0
+  findings    | 1
   bad_input   | 2
   lost_output | 3
 }
@@ -28,8 +32,17 @@ fn read_plan(file: cli.File) -> Plan {
   plan_file.read(source) catch e { fail Refused { message: "{file.text()}: {e.message}" } }
 }
 
+fn check(register: Register) -> Report {
+  totals = volumes.of_building(register)
+  Report {
+    text: check_report.write(register, totals),
+    exit: if totals.has_conflict() { :findings } else { :all_clear },
+  }
+}
+
 fn run(command: Command) -> Report {
   match command {
+    :check(file) => check(Register(read_plan(file)))
     :boxes(file) => Report { text: boxes_report.write(Register(read_plan(file))), exit: :all_clear }
   }
 }

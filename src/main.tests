@@ -4,6 +4,7 @@ import server/scenarios { CommandResult, run_command, start_command, write_file 
 const draft: Str = embed "../examples/draft.json"
 const amended: Str = embed "../examples/amended.json"
 const draft_boxes: Str = embed "../examples/draft.boxes.txt"
+const draft_check: Str = embed "../examples/draft.check.txt"
 
 fn with_plans(scene: fn()) {
   scenarios.run(main, autostart: false, files: [("draft", draft), ("amended", amended)], scene)
@@ -12,6 +13,37 @@ fn with_plans(scene: fn()) {
 test "boxes lists every box with its claimants" with scenarios {
   with_plans(() => {
     expect run_command("boxes draft") == CommandResult { stdout: draft_boxes }
+  })
+}
+
+test "check reports on a plan with conflicts, and ends with 1" with scenarios {
+  with_plans(() => {
+    expect run_command("check draft") == CommandResult { exit_code: 1, stdout: draft_check }
+  })
+}
+
+test "check ends with 0 only if there's no conflict of any kind" with scenarios {
+  with_plans(() => {
+    expect run_command("check amended").exit_code == 0
+
+    // Flat 3's last part starts too low, starts too high, or goes through the roof.
+    heights = each(`449, "ceiling": 600`, `451, "ceiling": 600`, `450, "ceiling": 601`)
+    write_file("changed", amended.replace(`450, "ceiling": 600`, heights))
+    expect run_command("check changed").exit_code == 1
+  })
+}
+
+test "a claim outside the building is listed, and isn't in the building's volume" with scenarios {
+  with_plans(() => {
+    write_file("tall", amended.replace(`450, "ceiling": 600`, `450, "ceiling": 610`))
+    report = run_command("check tall").stdout
+    expect report.contains("Singly claimed  816.000000\n")
+    expect report.contains("Building        816.000000\n")
+    expect report.contains("""
+      Claims outside the building
+        "Flat 3": 1.500000 m³
+          x 700 to 1200, y 0 to 300, z 600 to 610
+      """)
   })
 }
 

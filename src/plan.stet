@@ -66,3 +66,30 @@ pub fn Holding.is_open_air(self) -> Bool { not @is_inside and @claimants.is_empt
 
 // The claimants, in an order that doesn't depend on the drawing.
 pub fn Holding.names(self) -> List<Text> { @claimants.keys().sorted() }
+
+// `outside` is space that's claimed, but isn't in the building.
+pub type Status = singly_claimed | disputed | unassigned | outside
+
+pub spec fn Plan.is_claimed_twice(self, cube: Cube) -> Bool {
+  any one: Text {
+    any other: Text { one != other and @gives(one, cube) and @gives(other, cube) }
+  }
+}
+
+pub spec fn Plan.has_status(self, cube: Cube, status: Status) -> Bool {
+  match status {
+    :singly_claimed => @is_inside(cube) and @is_claimed(cube) and not @is_claimed_twice(cube)
+    :disputed => @is_inside(cube) and @is_claimed_twice(cube)
+    :unassigned => @is_inside(cube) and not @is_claimed(cube)
+    :outside => not @is_inside(cube) and @is_claimed(cube)
+  }
+}
+
+pub fn Holding.status(self) -> Status {
+  if not @is_inside { return :outside }
+  match @claimants.size {
+    0 => :unassigned
+    1 => :singly_claimed
+    else => :disputed
+  }
+}

@@ -1,5 +1,6 @@
 // How amounts, boxes and owners are written in every report. Nothing is rounded.
 import json
+import unicode
 import ./plan { Holding }
 import ./space { Box, Span }
 
@@ -16,19 +17,35 @@ expect cubic_meters(0) == "0.000000"
 expect cubic_meters(1) == "0.000001"
 expect cubic_meters(120_500_000) == "120.500000"
 
-pub fn extent(box: Box) -> Text { "x {range(box.x)}, y {range(box.y)}, z {range(box.z)}" }
+fn extent(box: Box) -> Text { "x {range(box.x)}, y {range(box.y)}, z {range(box.z)}" }
 
 pub fn range(span: Span) -> Text { "{span.low} to {span.high}" }
 
 // Names are in quotes, so that a unit can't pass for two units, or for nobody.
 pub fn name(unit: Str) -> Text { json.quote(unit) }
 
-pub fn holder(holding: Holding) -> Text {
-  who = if holding.claimants.is_empty() {
-    "nobody"
-  } else {
-    holding.names().map(unit => name(unit)).join(" and ")
-  }
+pub fn names(units: [Text]) -> Text {
+  if units.is_empty() { "nobody" } else { units.map(unit => name(unit)).join(" and ") }
+}
 
+pub fn holder(holding: Holding) -> Text {
+  who = names(holding.names())
   if holding.is_inside { who } else { "{who} (outside the building)" }
+}
+
+// A heading with its body indented below it.
+pub fn section(heading: Str, body: Str) -> Text {
+  lines = if body.is_empty() { "None".lines() } else { body.lines() }
+  "{heading}\n{lines.map(line => "  {line}\n").join("")}"
+}
+
+// Has no header if it has no rows, so that its section says "None".
+pub fn columns(header: List<Text>, rows: [List<Text>], alignments: [unicode.Align]) -> Text {
+  if rows.is_empty() { "" } else { unicode.format_table([header] + rows, alignments) }
+}
+
+// A line that names some space and gives its volume, and then a line for each of its boxes.
+pub fn finding(title: Str, boxes: [Box]) -> Text {
+  heading = "{title}: {cubic_meters(boxes.sum(box => box.volume()))} m³"
+  section(heading, boxes.map(box => extent(box)).join("\n"))
 }

@@ -1,0 +1,67 @@
+// Adds up a register's space, for the building and for each unit.
+import ./measure { cubes_where }
+import ./plan { Plan, Status }
+import ./register { Register }
+
+// In cubic centimeters.
+pub data Volumes {
+  singly_claimed: i128,
+  disputed: i128,
+  unassigned: i128,
+  outside: i128,
+  building: i128,
+}
+
+pub fn Volumes.has_conflict(self) -> Bool { @disputed > 0 or @unassigned > 0 or @outside > 0 }
+
+pub spec fn cubes_with(plan: Plan, status: Status) -> Int {
+  cubes_where(cube => plan.has_status(cube, status))
+}
+
+pub fn of_building(register: Register) -> Volumes {
+  spec plan = register.plan
+  claim result.singly_claimed + result.disputed + result.unassigned == result.building
+  claim result.building == cubes_where(cube => plan.is_inside(cube))
+  claim result.singly_claimed == cubes_with(plan, :singly_claimed)
+  claim result.disputed == cubes_with(plan, :disputed)
+  claim result.unassigned == cubes_with(plan, :unassigned)
+  claim result.outside == cubes_with(plan, :outside)
+
+  proof measure.selection_adds_up(
+    register.lots,
+    lot => lot.box,
+    lot => lot.holding.is_inside,
+    cube => plan.is_inside(cube),
+  )
+  Volumes {
+    singly_claimed: with_status(register, :singly_claimed),
+    disputed: with_status(register, :disputed),
+    unassigned: with_status(register, :unassigned),
+    outside: with_status(register, :outside),
+    building: register.lots.filter(lot => lot.holding.is_inside).sum(lot => lot.box.volume()),
+  }
+}
+
+fn with_status(register: Register, status: Status) -> i128 {
+  claim result == cubes_with(register.plan, status)
+
+  proof measure.selection_adds_up(
+    register.lots,
+    lot => lot.box,
+    lot => lot.holding.status() == status,
+    cube => register.plan.has_status(cube, status),
+  )
+  register.lots.filter(lot => lot.holding.status() == status).sum(lot => lot.box.volume())
+}
+
+// The volume that each unit claims, by its status. A pair that's missing has none.
+pub fn of_units(register: Register) -> Map<(Text, Status), i128> {
+  var volumes = Map<(Text, Status), i128>()
+  for lot in register.lots {
+    for name in lot.holding.claimants {
+      volumes.get_or_insert((name, lot.holding.status()), 0) += lot.box.volume()
+    }
+  }
+
+  volumes
+}
