@@ -19,3 +19,28 @@ Double claims
 
 Claims outside the building
   None
+
+Shared walls and floors (m²)
+  Unit      Neighbor     Wall    Floor  Ceiling
+  Stairs    Flat 1    12.6000   0.0000   0.0000
+  Stairs    Flat 2    16.5000   0.0000   0.0000
+  Stairs    Flat 3    19.5000   0.0000   0.0000
+  Stairs    Cellar 1  10.0000   0.0000   0.0000
+  Stairs    Cellar 2  10.0000   0.0000   0.0000
+  Flat 1    Stairs    12.6000   0.0000   0.0000
+  Flat 1    Flat 3     0.0000   0.0000  46.0000
+  Flat 1    Cellar 1   0.0000  45.0000   0.0000
+  Flat 1    Cellar 2   0.0000   1.0000   0.0000
+  Flat 2    Stairs    16.5000   0.0000   0.0000
+  Flat 2    Flat 3     7.5000   0.0000  45.0000
+  Flat 2    Cellar 2   0.0000  44.0000   0.0000
+  Flat 3    Stairs    19.5000   0.0000   0.0000
+  Flat 3    Flat 1     0.0000  46.0000   0.0000
+  Flat 3    Flat 2     7.5000  45.0000   0.0000
+  Cellar 1  Stairs    10.0000   0.0000   0.0000
+  Cellar 1  Flat 1     0.0000   0.0000  45.0000
+  Cellar 1  Cellar 2  12.5000   0.0000   0.0000
+  Cellar 2  Stairs    10.0000   0.0000   0.0000
+  Cellar 2  Flat 1     0.0000   0.0000   1.0000
+  Cellar 2  Flat 2     0.0000   0.0000  44.0000
+  Cellar 2  Cellar 1  12.5000   0.0000   0.0000

@@ -1,5 +1,6 @@
 // The output of `register check`.
 import unicode
+import ./neighbors
 import ./plan { Status }
 import ./register { Region, Register }
 import ./volumes { Volumes }
@@ -12,6 +13,7 @@ pub fn write(register: Register, totals: Volumes) -> Text {
     section("Units (m³)", unit_table(register)),
     section("Double claims", claims_with(regions, :disputed)),
     section("Claims outside the building", claims_with(regions, :outside)),
+    section("Shared walls and floors (m²)", border_table(register)),
   ].join("\n")
 }
 
@@ -46,4 +48,17 @@ fn claims_with(regions: [Region], status: Status) -> Text {
     .filter(region => region.holding.status() == status)
     .map(region => finding(wording.names(region.holding.names()), region.boxes))
     .join("")
+}
+
+// Both the units and their neighbors are in the plan's order.
+fn border_table(register: Register) -> Text {
+  var order = Map<Text, Size>()
+  for index, unit in register.plan.units { order[unit.name] = index }
+
+  rows = neighbors.borders(register)
+    .entry_list()
+    .sorted_by(entry => (order[entry.key.0], order[entry.key.1]))
+    .map(entry => [entry.key.0, entry.key.1] + wording.areas(entry.value))
+  header: List<Text> = ["Unit", "Neighbor", "Wall", "Floor", "Ceiling"]
+  columns(header, rows, [:left, :left, :right, :right, :right])
 }

@@ -18,13 +18,15 @@ pub spec fn meet(lower: Box, upper: Box, axis: Axis) -> Bool {
 // Two boxes, by their indexes, and the square centimeters where one ends and the other begins.
 pub data Contact { lower: Size, upper: Size, axis: Axis, area: i128 }
 
+pub spec fn Contact.is_between(self, boxes: [Box]) -> Bool {
+  @lower < boxes.size
+    and @upper < boxes.size
+    and @area > 0
+    and meet(boxes[@lower], boxes[@upper], @axis)
+}
+
 pub fn contacts(boxes: [Box]) -> List<Contact> {
-  claim every contact in result {
-    contact.lower < boxes.size
-      and contact.upper < boxes.size
-      and contact.area > 0
-      and meet(boxes[contact.lower], boxes[contact.upper], contact.axis)
-  }
+  claim every contact in result { contact.is_between(boxes) }
 
   var found = List<Contact>()
   for axis in Axis.all {

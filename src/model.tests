@@ -1,4 +1,5 @@
 // A slow, obvious model of SPEC.md, which looks at one cubic centimeter at a time.
+import ./neighbors { Border }
 import ./plan { Plan, Unit }
 import ./samples { SmallBox, Spot, holds }
 
@@ -27,4 +28,11 @@ pub fn Sketch.gives(self, who: Who, spot: Spot) -> Bool {
 // In alphabetical order.
 pub fn Sketch.claimants(self, spot: Spot) -> List<Text> {
   Who.all.filter(who => @gives(who, spot)).map(who => "{who.name}")
+}
+
+// Adds the square centimeter between a unit's spot and one that's next to it.
+pub fn add_face(edit border: Border, own: Spot, beyond: Spot) {
+  if beyond.2 == own.2 { border.wall += 1 }
+  if beyond.2 < own.2 { border.floor += 1 }
+  if beyond.2 > own.2 { border.ceiling += 1 }
 }

@@ -49,3 +49,9 @@ pub fn holds(within: Box, spot: Spot) -> Bool {
 pub fn box_at(spot: Spot) -> Box {
   box(spot.0, spot.0 + 1, spot.1, spot.1 + 1, spot.2, spot.2 + 1)
 }
+
+// The six spots that share a face with this one.
+pub fn around(spot: Spot) -> List<Spot> {
+  (x, y, z) = spot
+  [(x - 1, y, z), (x + 1, y, z), (x, y - 1, z), (x, y + 1, z), (x, y, z - 1), (x, y, z + 1)]
+}

@@ -1,10 +1,13 @@
 // How amounts, boxes and owners are written in every report. Nothing is rounded.
 import json
 import unicode
+import ./neighbors { Border }
 import ./plan { Holding }
 import ./space { Box, Span }
 
 pub fn cubic_meters(cubic_centimeters: i128) -> Text { with_places(cubic_centimeters, 6) }
+
+fn square_meters(square_centimeters: i128) -> Text { with_places(square_centimeters, 4) }
 
 fn with_places(amount: i128, places: Size) -> Text {
   require amount >= 0
@@ -16,6 +19,11 @@ fn with_places(amount: i128, places: Size) -> Text {
 expect cubic_meters(0) == "0.000000"
 expect cubic_meters(1) == "0.000001"
 expect cubic_meters(120_500_000) == "120.500000"
+expect square_meters(120_500) == "12.0500"
+
+pub fn areas(border: Border) -> List<Text> {
+  [square_meters(border.wall), square_meters(border.floor), square_meters(border.ceiling)]
+}
 
 fn extent(box: Box) -> Text { "x {range(box.x)}, y {range(box.y)}, z {range(box.z)}" }
 
