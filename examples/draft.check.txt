@@ -17,6 +17,10 @@ Double claims
   "Flat 1" and "Flat 2": 3.000000 m³
     x 600 to 620, y 300 to 800, z 0 to 300
 
+Unassigned pockets
+  Pocket 1, next to "Cellar 2" and "Flat 2": 2.500000 m³
+    x 1100 to 1200, y 700 to 800, z -250 to 0
+
 Claims outside the building
   None
 

@@ -2,6 +2,7 @@
 import unicode
 import ./neighbors
 import ./plan { Status }
+import ./pockets
 import ./register { Region, Register }
 import ./volumes { Volumes }
 import ./wording { columns, cubic_meters, finding, section }
@@ -12,6 +13,7 @@ pub fn write(register: Register, totals: Volumes) -> Text {
     section("Volumes (m³)", building_table(totals)),
     section("Units (m³)", unit_table(register)),
     section("Double claims", claims_with(regions, :disputed)),
+    section("Unassigned pockets", pocket_list(register)),
     section("Claims outside the building", claims_with(regions, :outside)),
     section("Shared walls and floors (m²)", border_table(register)),
   ].join("\n")
@@ -48,6 +50,15 @@ fn claims_with(regions: [Region], status: Status) -> Text {
     .filter(region => region.holding.status() == status)
     .map(region => finding(wording.names(region.holding.names()), region.boxes))
     .join("")
+}
+
+fn pocket_list(register: Register) -> Text {
+  var text = ""
+  for index, pocket in pockets.find(register) {
+    text.add(finding("Pocket {index + 1}, next to {wording.names(pocket.neighbors)}", pocket.boxes))
+  }
+
+  text
 }
 
 // Both the units and their neighbors are in the plan's order.

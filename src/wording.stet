@@ -33,8 +33,12 @@ pub fn range(span: Span) -> Text { "{span.low} to {span.high}" }
 pub fn name(unit: Str) -> Text { json.quote(unit) }
 
 pub fn names(units: [Text]) -> Text {
-  if units.is_empty() { "nobody" } else { units.map(unit => name(unit)).join(" and ") }
+  last = units.last() else return "nobody"
+  others = units[..units.size - 1].map(unit => name(unit)).join(", ")
+  if units.size == 1 { name(last) } else { "{others} and {name(last)}" }
 }
+
+expect names(["a", "b", `c" and "d`]) == `"a", "b" and "c\" and \"d"`
 
 pub fn holder(holding: Holding) -> Text {
   who = names(holding.names())
