@@ -1,6 +1,6 @@
 // A slow, obvious model of SPEC.md, which looks at one cubic centimeter at a time.
 import ./neighbors { Border }
-import ./plan { Plan, Unit }
+import ./plan { Holding, Plan, Unit }
 import ./samples { SmallBox, Spot, holds }
 
 pub type Who = a | b | c | d
@@ -35,4 +35,8 @@ pub fn add_face(edit border: Border, own: Spot, beyond: Spot) {
   if beyond.2 == own.2 { border.wall += 1 }
   if beyond.2 < own.2 { border.floor += 1 }
   if beyond.2 > own.2 { border.ceiling += 1 }
+}
+
+pub fn Sketch.holding(self, spot: Spot) -> Holding {
+  Holding { is_inside: @is_inside(spot), claimants: Set.of(@claimants(spot)) }
 }

@@ -93,3 +93,6 @@ pub fn Holding.status(self) -> Status {
     else => :disputed
   }
 }
+
+// Two holdings are equal if their keys are.
+pub fn Holding.key(self) -> (Bool, List<Text>) { (@is_inside, @names()) }

@@ -51,7 +51,7 @@ pub data Region { holding: Holding, boxes: List<Box> }
 
 // The regions and their boxes are lowest first, and don't depend on how the plan was drawn.
 pub fn Register.regions(self) -> List<Region> {
-  groups = @lots.group_by(lot => (lot.holding.is_inside, lot.holding.names()))
+  groups = @lots.group_by(lot => lot.holding.key())
   groups
     .map((_, lots) => Region {
       holding: lots[0].holding,

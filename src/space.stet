@@ -20,6 +20,8 @@ pub spec fn Box.has(self, cube: Cube) -> Bool {
   @x.has(cube.x) and @y.has(cube.y) and @z.has(cube.z)
 }
 
+pub spec fn Box.corner(self) -> Cube { Cube { x: @x.low, y: @y.low, z: @z.low } }
+
 pub fn Span.length(self) -> Int { @high - @low }
 
 pub fn Span.overlaps(self, other: Span) -> Bool { @low < other.high and other.low < @high }

@@ -1,0 +1,144 @@
+// Lays two versions of a plan over each other, and finds the space that changes hands.
+import ./division { Piece, covers }
+import ./measure
+import ./plan { Holding, Label, Plan }
+import ./space { Box, Cube }
+import ./tidy
+
+// What two versions say of the same space.
+pub data Change { before: Holding, after: Holding }
+
+pub fn Change.is_transfer(self) -> Bool { @before.claimants != @after.claimants }
+
+// Two changes are equal if their keys are.
+pub type ChangeKey = ((Bool, List<Text>), (Bool, List<Text>))
+
+pub fn Change.key(self) -> ChangeKey { (@before.key(), @after.key()) }
+
+// A box that has the same change throughout, which may be no change at all.
+pub data Parcel { box: Box, change: Change }
+
+// Some unit has the cube in one version, and not in the other.
+pub spec fn changes_hands(before: Plan, after: Plan, cube: Cube) -> Bool {
+  any name: Text { before.gives(name, cube) != after.gives(name, cube) }
+}
+
+pub type Amendment {
+  pub readonly before: Plan,
+  pub readonly after: Plan,
+  pub readonly parcels: List<Parcel>,
+}
+  claim every cube: Cube {
+    @parcels.count(parcel => parcel.box.has(cube))
+      == if space.everywhere().has(cube) { 1 } else { 0 }
+  }
+
+  claim every parcel in @parcels {
+    every cube: Cube {
+      if parcel.box.has(cube) {
+        parcel.change.before.describes(@before, cube)
+          and parcel.change.after.describes(@after, cube)
+      }
+    }
+  }
+
+type Version = before | after
+
+pub fn Amendment.new(take before: Plan, take after: Plan) -> Amendment {
+  claim identical(result.before, old before) and identical(result.after, old after)
+
+  cells = division.divide(overlaid(before.pieces(), after.pieces()))
+  parcels = cells.map(cell => Parcel {
+    box: cell.box,
+    change: Change {
+      before: holding_in(cell.labels, :before),
+      after: holding_in(cell.labels, :after),
+    },
+  })
+
+  Amendment { before, after, parcels }
+}
+
+fn overlaid(before: [Piece<Label>], after: [Piece<Label>]) -> List<Piece<(Version, Label)>> {
+  claim every cube: Cube {
+    every label: Label {
+      covers(result, (Version.before, label), cube) == covers(before, label, cube)
+        and covers(result, (Version.after, label), cube) == covers(after, label, cube)
+    }
+  }
+
+  before.map(piece => Piece { label: (Version.before, piece.label), box: piece.box })
+    + after.map(piece => Piece { label: (Version.after, piece.label), box: piece.box })
+}
+
+fn holding_in(labels: Set<(Version, Label)>, version: Version) -> Holding {
+  claim result.is_inside == labels.has((version, :building))
+  claim every name: Text {
+    result.claimants.has(name) == labels.has((version, :unit(name)))
+  }
+
+  var own = Set<Label>()
+  for pair in labels {
+    invariant every label: Label {
+      own.has(label) == (labels.has((version, label)) and not _rest.has((version, label)))
+    }
+
+    if pair.0 == version { own.add(pair.1) }
+  }
+
+  Holding.of(own)
+}
+
+fn Amendment.transferred_parcels(self) -> List<Parcel> {
+  // Whatever changes hands is in exactly one of these, and nothing else is in any.
+  claim every cube: Cube {
+    result.count(parcel => parcel.box.has(cube))
+      == if changes_hands(@before, @after, cube) { 1 } else { 0 }
+  }
+
+  proof measure.selection_adds_up(
+    @parcels,
+    parcel => parcel.box,
+    parcel => parcel.change.is_transfer(),
+    cube => changes_hands(@before, @after, cube),
+  )
+  @parcels.filter(parcel => parcel.change.is_transfer())
+}
+
+// All the space that has one change.
+pub data Difference { change: Change, boxes: List<Box> }
+
+pub fn Amendment.transfers(self) -> List<Difference> {
+  // However the plans are drawn, there's a transfer only if some space changes hands, and always
+  // then.
+  claim result.is_empty() == every cube: Cube { not changes_hands(@before, @after, cube) }
+
+  parcels = @transferred_parcels()
+  prove if parcels.size > 0 {
+    parcels[0].box.has(parcels[0].box.corner())
+      and changes_hands(@before, @after, parcels[0].box.corner())
+  }
+
+  grouped(parcels)
+}
+
+// Space that joins or leaves the building, and keeps its claimants.
+pub fn Amendment.building_changes(self) -> List<Difference> {
+  grouped(@parcels.filter(parcel => {
+    not parcel.change.is_transfer()
+      and parcel.change.before.is_inside != parcel.change.after.is_inside
+  }))
+}
+
+// The differences and their boxes are lowest first, and don't depend on how the plans were drawn.
+fn grouped(parcels: [Parcel]) -> List<Difference> {
+  claim result.is_empty() == parcels.is_empty()
+
+  parcels
+    .group_by(parcel => parcel.change.key())
+    .map((_, group) => Difference {
+      change: group[0].change,
+      boxes: tidy.redraw(group.map(parcel => parcel.box)),
+    })
+    .sorted_by(difference => difference.boxes[0].position())
+}

@@ -1,0 +1,55 @@
+import ./model { Sketch }
+import ./plan { Unit }
+import ./samples { Spot, box, box_at, small_spots, spots_in }
+
+fn flat_at(only: Box) -> Plan {
+  Plan {
+    building: [box(0, 9, 0, 9, 0, 9)],
+    units: [Unit { name: "a", kind: :apartment, boxes: [only] }],
+  }
+}
+
+test "a unit that moves by a centimeter has two transfers, though its volume is the same" {
+  transfers = Amendment(flat_at(box(0, 4, 0, 4, 0, 4)), flat_at(box(0, 4, 0, 4, 1, 5))).transfers()
+  expect transfers.flat_map(transfer => transfer.boxes)
+    == [box(0, 4, 0, 4, 0, 1), box(0, 4, 0, 4, 4, 5)]
+  expect transfers.map(transfer => transfer.change.after.claimants.size) == [0, 1]
+}
+
+test "a plan that's redrawn a centimeter at a time, in another order, has no changes" (
+  sketch: Sketch,
+) {
+  original = sketch.plan()
+  redrawn = Plan {
+    building: original.building.flat_map(spots_in).map(box_at),
+    units: original.units.reversed()
+      .map(unit => Unit { ..unit, boxes: unit.boxes.flat_map(spots_in).map(box_at) }),
+  }
+
+  amendment = Amendment(original, redrawn)
+  expect amendment.transfers().is_empty() and amendment.building_changes().is_empty()
+}
+
+fn by_spot(differences: [Difference]) -> List<(Spot, Change)> {
+  differences
+    .flat_map(
+      difference => difference.boxes.flat_map(spots_in).map(spot => (spot, difference.change))
+    )
+    .sorted_by(((spot, _)) => spot)
+}
+
+test "each spot that changes is listed once" (before: Sketch, after: Sketch) {
+  var transferred = List<(Spot, Change)>(), rebuilt = List<(Spot, Change)>()
+  for spot in small_spots().sorted() {
+    change = Change { before: before.holding(spot), after: after.holding(spot) }
+    if before.claimants(spot) != after.claimants(spot) {
+      transferred.push((spot, change))
+    } else if before.is_inside(spot) != after.is_inside(spot) {
+      rebuilt.push((spot, change))
+    }
+  }
+
+  amendment = Amendment(before.plan(), after.plan())
+  expect by_spot(amendment.transfers()) == transferred
+  expect by_spot(amendment.building_changes()) == rebuilt
+}
