@@ -1,7 +1,7 @@
 // Lays two versions of a plan over each other, and finds the space that changes hands.
 import ./division { Piece, covers }
 import ./measure
-import ./plan { Holding, Label, Plan }
+import ./plan { Holding, Kind, Label, Plan }
 import ./space { Box, Cube }
 import ./tidy
 
@@ -141,4 +141,45 @@ fn grouped(parcels: [Parcel]) -> List<Difference> {
       boxes: tidy.redraw(group.map(parcel => parcel.box)),
     })
     .sorted_by(difference => difference.boxes[0].position())
+}
+
+// The old plan's units in its order, and then those that are new.
+pub fn Amendment.unit_names(self) -> List<Text> {
+  Set.of(@before.units.map(unit => unit.name) + @after.units.map(unit => unit.name)).keys()
+}
+
+// All that a unit claims, in cubic centimeters, whether or not it's disputed or in the building.
+pub data Balance { kept: i128 = 0, gained: i128 = 0, lost: i128 = 0 }
+
+pub fn Amendment.balances(self) -> Map<Text, Balance> {
+  var balances = Map<Text, Balance>()
+  for Parcel { box, change } in @parcels {
+    for name in change.before.claimants.union(change.after.claimants) {
+      edit balance = balances.get_or_insert(name, Balance {})
+      if not change.before.claimants.has(name) {
+        balance.gained += box.volume()
+      } else if not change.after.claimants.has(name) {
+        balance.lost += box.volume()
+      } else {
+        balance.kept += box.volume()
+      }
+    }
+  }
+
+  balances
+}
+
+pub data KindChange { name: Text, before: Kind, after: Kind }
+
+// A common area that becomes an apartment matters to a notary, though no boundary moves.
+pub fn Amendment.kind_changes(self) -> List<KindChange> {
+  kinds = Map.of(@before.units, unit => (unit.name, unit.kind))
+  @after.units.filter_map(unit => {
+    before = try kinds.get(unit.name)
+    if before == unit.kind {
+      none
+    } else {
+      KindChange { name: unit.name, before, after: unit.kind }
+    }
+  })
 }

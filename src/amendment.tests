@@ -53,3 +53,18 @@ test "each spot that changes is listed once" (before: Sketch, after: Sketch) {
   expect by_spot(amendment.transfers()) == transferred
   expect by_spot(amendment.building_changes()) == rebuilt
 }
+
+test "balances are counts of spots" (before: Sketch, after: Sketch) {
+  var expected = Map<Text, Balance>()
+  for who in model.Who.all {
+    balance = Balance {
+      kept: small_spots().count(spot => before.gives(who, spot) and after.gives(who, spot)),
+      gained: small_spots().count(spot => not before.gives(who, spot) and after.gives(who, spot)),
+      lost: small_spots().count(spot => before.gives(who, spot) and not after.gives(who, spot)),
+    }
+
+    if balance != Balance {} { expected[who.name] = balance }
+  }
+
+  expect Amendment(before.plan(), after.plan()).balances() == expected
+}

@@ -1,8 +1,10 @@
 // The command line. This is the only module that reads files or prints.
 import cli
 import io
+import ./amendment { Amendment }
 import ./boxes_report
 import ./check_report
+import ./compare_report
 import ./plan { Plan }
 import ./plan_file
 import ./register { Register }
@@ -12,6 +14,8 @@ import ./volumes
 type Command =
   | check(plan: cli.File)  // report volumes, conflicts, and shared walls and floors
   | boxes(plan: cli.File)  // list the building's boxes, and who claims each
+  // list transfers, and the neighbors that they affect
+  | compare(before: cli.File, after: cli.File)
 
 Command is cli.Cli
 
@@ -40,10 +44,18 @@ fn check(register: Register) -> Report {
   }
 }
 
+fn compare(amendment: Amendment) -> Report {
+  text = compare_report.write(amendment)
+    else return Report { text: "No space changes hands.\n", exit: :all_clear }
+
+  Report { text, exit: :findings }
+}
+
 fn run(command: Command) -> Report {
   match command {
     :check(file) => check(Register(read_plan(file)))
     :boxes(file) => Report { text: boxes_report.write(Register(read_plan(file))), exit: :all_clear }
+    :compare(before, after) => compare(Amendment(read_plan(before), read_plan(after)))
   }
 }
 

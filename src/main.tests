@@ -5,6 +5,7 @@ const draft: Str = embed "../examples/draft.json"
 const amended: Str = embed "../examples/amended.json"
 const draft_boxes: Str = embed "../examples/draft.boxes.txt"
 const draft_check: Str = embed "../examples/draft.check.txt"
+const comparison: Str = embed "../examples/compare.txt"
 
 fn with_plans(scene: fn()) {
   scenarios.run(main, autostart: false, files: [("draft", draft), ("amended", amended)], scene)
@@ -44,6 +45,62 @@ test "a claim outside the building is listed, and isn't in the building's volume
         "Flat 3": 1.500000 m³
           x 700 to 1200, y 0 to 300, z 600 to 610
       """)
+  })
+}
+
+test "compare lists the transfers, but not Flat 3, which is only redrawn" with scenarios {
+  with_plans(() => {
+    expect run_command("compare draft amended")
+      == CommandResult { exit_code: 1, stdout: comparison }
+  })
+}
+
+test "compare ends with 0 if a plan is only redrawn" with scenarios {
+  with_plans(() => {
+    // Flat 3's first part is drawn wider, over space that its second part has already.
+    write_file(
+      "redrawn",
+      amended.replace("[500,0], [500,800]", "[500,0], [500,300], [900,300], [900,800]"),
+    )
+    expect run_command("compare amended redrawn")
+      == CommandResult { stdout: "No space changes hands.\n" }
+  })
+}
+
+test "compare reports a change of kind or of the building, though nothing is transferred"
+    with scenarios {
+  with_plans(() => {
+    nothing = "Transfers\n  None\n\nUnits that gain or lose space (m³)\n  None\n\n"
+    write_file("sold", amended.replace("common", "apartment"))
+    expect run_command("compare amended sold") == CommandResult {
+      exit_code: 1,
+      stdout: "{nothing}Changes of kind\n  \"Stairs\": from common to apartment\n",
+    }
+
+    write_file(
+      "attic",
+      amended.replace(`600, "outline": [[0,0], [1200,0]`, `700, "outline": [[0,0], [1200,0]`),
+    )
+    (command, verb) = each(("compare amended attic", "Added"), ("compare attic amended", "Removed"))
+    expect run_command(command) == CommandResult {
+      exit_code: 1,
+      stdout: """
+        {nothing}Changes to the building alone
+          {verb}, claimed by nobody: 96.000000 m³
+            x 0 to 1200, y 0 to 800, z 600 to 700
+
+        """,
+    }
+  })
+}
+
+test "a unit with a new name is a new unit" with scenarios {
+  with_plans(() => {
+    write_file("renamed", amended.replace("Flat 1", "Flat 9"))
+    report = run_command("compare amended renamed").stdout
+    expect report.contains(`Transfer 1, from "Flat 1" to "Flat 9": 135.000000 m³`)
+    expect report.contains("Flat 1  135.000000    0.000000  135.000000    0.000000\n")
+    expect report.contains("Flat 9    0.000000  135.000000    0.000000  135.000000\n")
   })
 }
 

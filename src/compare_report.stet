@@ -1,0 +1,70 @@
+// The output of `register compare`.
+import ./amendment { Amendment, Difference, KindChange }
+import ./wording { columns, cubic_meters, finding, holder, section }
+
+// Returns none if the two versions differ only in how they're drawn.
+pub fn write(amendment: Amendment) -> Text? {
+  transfers = amendment.transfers()
+  building_changes = amendment.building_changes()
+  kind_changes = amendment.kind_changes()
+  if transfers.is_empty() and building_changes.is_empty() and kind_changes.is_empty() {
+    return none
+  }
+
+  var sections: List<Text> = [
+    section("Transfers", transfer_list(transfers)),
+    section("Units that gain or lose space (m³)", balance_table(amendment)),
+  ]
+  if not building_changes.is_empty() {
+    sections.push(
+      section("Changes to the building alone", building_changes.map(building_line).join(""))
+    )
+  }
+
+  if not kind_changes.is_empty() {
+    sections.push(section("Changes of kind", kind_changes.map(kind_line).join("\n")))
+  }
+
+  sections.join("\n")
+}
+
+fn transfer_list(transfers: [Difference]) -> Text {
+  var text = ""
+  for index, Difference { change, boxes } in transfers {
+    text.add(
+      finding("Transfer {index + 1}, from {holder(change.before)} to {holder(change.after)}", boxes)
+    )
+  }
+
+  text
+}
+
+fn balance_table(amendment: Amendment) -> Text {
+  balances = amendment.balances()
+  var rows = List<List<Text>>()
+  for name in amendment.unit_names() {
+    balance = balances.get(name) else panic("a plan that's been read has no empty unit")
+    if balance.gained == 0 and balance.lost == 0 { continue }
+
+    amounts = [
+      balance.kept + balance.lost,
+      balance.gained,
+      balance.lost,
+      balance.kept + balance.gained,
+    ]
+    rows.push([name] + amounts.map(cubic_meters))
+  }
+
+  header: List<Text> = ["Unit", "Before", "Gained", "Lost", "After"]
+  columns(header, rows, [:left, :right, :right, :right, :right])
+}
+
+fn building_line(difference: Difference) -> Text {
+  now = difference.change.after
+  verb = if now.is_inside { "Added" } else { "Removed" }
+  finding("{verb}, claimed by {wording.names(now.names())}", difference.boxes)
+}
+
+fn kind_line(change: KindChange) -> Text {
+  "{wording.name(change.name)}: from {change.before.name} to {change.after.name}"
+}
