@@ -10,6 +10,9 @@ pub data Change { before: Holding, after: Holding }
 
 pub fn Change.is_transfer(self) -> Bool { @before.claimants != @after.claimants }
 
+// The units that have the space in either version.
+pub fn Change.claimants(self) -> Set<Text> { @before.claimants.union(@after.claimants) }
+
 // Two changes are equal if their keys are.
 pub type ChangeKey = ((Bool, List<Text>), (Bool, List<Text>))
 
@@ -154,7 +157,7 @@ pub data Balance { kept: i128 = 0, gained: i128 = 0, lost: i128 = 0 }
 pub fn Amendment.balances(self) -> Map<Text, Balance> {
   var balances = Map<Text, Balance>()
   for Parcel { box, change } in @parcels {
-    for name in change.before.claimants.union(change.after.claimants) {
+    for name in change.claimants() {
       edit balance = balances.get_or_insert(name, Balance {})
       if not change.before.claimants.has(name) {
         balance.gained += box.volume()

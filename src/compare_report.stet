@@ -1,4 +1,5 @@
 // The output of `register compare`.
+import ./affected
 import ./amendment { Amendment, Difference, KindChange }
 import ./wording { columns, cubic_meters, finding, holder, section }
 
@@ -14,6 +15,7 @@ pub fn write(amendment: Amendment) -> Text? {
   var sections: List<Text> = [
     section("Transfers", transfer_list(transfers)),
     section("Units that gain or lose space (m³)", balance_table(amendment)),
+    section("Affected neighbors (m²)", neighbor_table(amendment, transfers)),
   ]
   if not building_changes.is_empty() {
     sections.push(
@@ -57,6 +59,26 @@ fn balance_table(amendment: Amendment) -> Text {
 
   header: List<Text> = ["Unit", "Before", "Gained", "Lost", "After"]
   columns(header, rows, [:left, :right, :right, :right, :right])
+}
+
+fn neighbor_table(amendment: Amendment, transfers: [Difference]) -> Text {
+  by_change = affected.find(amendment)
+  var rows_by_unit = Map.of(amendment.unit_names(), name => (name, List<List<Text>>()))
+  for index, transfer in transfers {
+    borders = by_change.get(transfer.change.key()) else continue
+    for name, border in borders {
+      rows_by_unit[name].push([name, "{index + 1}"] + wording.areas(border))
+    }
+  }
+
+  header: List<Text> = ["Neighbor", "Transfer", "Wall", "Floor", "Ceiling"]
+  columns(header, rows_by_unit.values().flat_map(rows => rows), [
+    :left,
+    :right,
+    :right,
+    :right,
+    :right,
+  ])
 }
 
 fn building_line(difference: Difference) -> Text {

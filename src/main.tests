@@ -70,7 +70,8 @@ test "compare ends with 0 if a plan is only redrawn" with scenarios {
 test "compare reports a change of kind or of the building, though nothing is transferred"
     with scenarios {
   with_plans(() => {
-    nothing = "Transfers\n  None\n\nUnits that gain or lose space (m³)\n  None\n\n"
+    headings = ["Transfers", "Units that gain or lose space (m³)", "Affected neighbors (m²)"]
+    nothing = headings.map(heading => "{heading}\n  None\n\n").join("")
     write_file("sold", amended.replace("common", "apartment"))
     expect run_command("compare amended sold") == CommandResult {
       exit_code: 1,
