@@ -82,7 +82,7 @@ fn facing_pairs(boxes: [Box], axis: Axis) -> List<(Size, Size)> {
   for _, faces in planes {
     // To sweep along a stack of strips, and not through it, would compare every two of them.
     pairs.append(
-      if starts(faces, across) >= starts(faces, up) {
+      if sweep_cost(faces, across) <= sweep_cost(faces, up) {
         pairs_in_plane(faces, across, up)
       } else {
         pairs_in_plane(faces, up, across)
@@ -93,8 +93,11 @@ fn facing_pairs(boxes: [Box], axis: Axis) -> List<(Size, Size)> {
   pairs
 }
 
-fn starts(faces: [Face], axis: Axis) -> Size {
-  Set.of(faces.map(face => face.box.along(axis).low)).size
+// The number of pairs that a sweep along this axis compares.
+fn sweep_cost(faces: [Face], axis: Axis) -> Int {
+  ends = faces.map(face => face.box.along(axis).high).sorted()
+  apart = faces.sum(face => ends.partition_point(end => end <= face.box.along(axis).low))
+  faces.size * (faces.size - 1) / 2 - apart
 }
 
 fn pairs_in_plane(faces: [Face], swept: Axis, other: Axis) -> List<(Size, Size)> {
