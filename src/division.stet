@@ -82,30 +82,27 @@ fn narrow<L: Key + Copy + Owned>(
   (labels, undecided)
 }
 
-// `load` is the number of boxes on the fuller side.
-data Cut { axis: Axis, at: Coordinate, load: Size }
+// `cost` is the sum of the squares of the numbers of boxes on the two sides. That favors an even
+// cut, unless it goes through many boxes, as a cut through the middle of nested ones does.
+data Cut { axis: Axis, at: Coordinate, cost: Int }
 
-// The choice of cut affects only the speed. Each one halves the faces that are left on its axis, so
-// the recursion is shallow for any input.
+// The choice of cut affects only the speed, and the number of cells.
 fn best_cut(region: Box, boxes: [Box]) -> Cut {
-  cuts = Axis.all.filter_map(axis => median_cut(region, boxes, axis))
-  cuts.min_by(cut => cut.load) else panic("a box that covers part of a region has a face inside it")
+  cuts = Axis.all.filter_map(axis => best_cut_along(region, boxes, axis))
+  cuts.min_by(cut => cut.cost) else panic("a box that covers part of a region has a face inside it")
 }
 
-fn median_cut(region: Box, boxes: [Box], axis: Axis) -> Cut? {
-  spans = boxes.map(box => box.along(axis))
-  var faces = List<Coordinate>()
-  for span in spans {
-    for at in [span.low, span.high] {
-      if region.along(axis).straddles(at) { faces.push(at) }
-    }
-  }
+fn best_cut_along(region: Box, boxes: [Box], axis: Axis) -> Cut? {
+  lows = boxes.map(box => box.along(axis).low).sorted()
+  highs = boxes.map(box => box.along(axis).high).sorted()
+  var faces = (lows + highs).filter(at => region.along(axis).straddles(at))
+  faces.dedup()
 
-  faces.sort()
-  at = try faces.get(faces.size / 2)
-  Cut {
-    axis,
-    at,
-    load: max(spans.count(span => span.low < at), spans.count(span => span.high > at)),
-  }
+  cuts = faces.map(at => {
+    below = lows.partition_point(low => low < at)
+    above = highs.size - highs.partition_point(high => high <= at)
+    Cut { axis, at, cost: below * below + above * above }
+  })
+
+  cuts.min_by(cut => cut.cost)
 }

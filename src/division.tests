@@ -25,3 +25,9 @@ test "a block of flats makes at most two cells for each flat" {
 
   expect divide(pieces).count(cell => not cell.labels.is_empty()) <= 2 * pieces.size
 }
+
+test "boxes inside one another make six cells each" {
+  pieces =
+    List.filled_by(100, at => Piece { label: at, box: box(-at, 1 + at, -at, 1 + at, -at, 1 + at) })
+  expect divide(pieces).size == 6 * 100 + 1
+}
