@@ -23,6 +23,19 @@ examples=$(dirname "$0")/../examples
 expect_exit 0 "$PROGRAM" boxes "$examples/draft.json"
 diff "$examples/draft.boxes.txt" out
 
+expect_exit 1 "$PROGRAM" check "$examples/draft.json"
+diff "$examples/draft.check.txt" out
+
+expect_exit 0 "$PROGRAM" check "$examples/amended.json"
+
+expect_exit 1 "$PROGRAM" compare "$examples/draft.json" "$examples/amended.json"
+diff "$examples/compare.txt" out
+
+# A report that couldn't be written mustn't pass for a clean one.
+if [ -w /dev/full ]; then
+  expect_exit 3 sh -c '"$0" check "$1" > /dev/full' "$PROGRAM" "$examples/amended.json"
+fi
+
 expect_exit 2 "$PROGRAM" boxes missing
 expect_text err 'no such file or folder'
 

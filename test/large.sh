@@ -1,0 +1,75 @@
+#!/bin/sh
+# Runs each command on a tower of 10,000 flats, and on an outline with 100,000 corners.
+set -eu
+
+# Writes 100 stories of 10 by 10 flats, each 10 m by 10 m by 3 m. Every other row is half a story
+# up, which leaves a pocket below or above each row. The first argument is where to cut each flat
+# in two, and the second is how far the very first flat reaches into the one behind it.
+tower() {
+  awk -v cut="$1" -v reach="$2" '
+    function part(x0, x1, y0, y1, z0, z1) {
+      return sprintf("{\"floor\":%d,\"ceiling\":%d,\"outline\":[[%d,%d],[%d,%d],[%d,%d],[%d,%d]]}",
+        z0, z1, x0, y0, x1, y0, x1, y1, x0, y1)
+    }
+    BEGIN {
+      printf "{\"building\":[%s],\"units\":[\n", part(0, 10000, 0, 10000, 0, 30150)
+      for (n = 0; n < 10000; n++) {
+        x = n % 10 * 1000; y = int(n / 10) % 10 * 1000; z = int(n / 100) * 300 + n % 2 * 150
+        back = y + 1000 + (n == 0 ? reach : 0)
+        printf "%s{\"name\":\"F%d\",\"kind\":\"apartment\",\"parts\":[%s,%s]}\n", n ? "," : "", n,
+          part(x, x + cut, y, back, z, z + 300), part(x + cut, x + 1000, y, back, z, z + 300)
+      }
+      print "]}"
+    }'
+}
+
+# Runs the program with its output in the file out, and checks its exit code.
+run() {
+  expected_code=$1
+  shift
+  code=0
+  "$PROGRAM" "$@" > out || code=$?
+  [ "$code" = "$expected_code" ] || { echo "$*: ended with $code, not $expected_code"; exit 1; }
+}
+
+expect_lines() {
+  count=$(grep -cE -- "$2" out || true)
+  [ "$count" = "$1" ] || { echo "expected $1 lines like '$2', but got $count"; exit 1; }
+}
+
+tower 400 0 > tower.json
+tower 700 0 > redrawn.json
+tower 700 1 > amended.json
+
+run 1 check tower.json
+expect_lines 1 '^  Singly claimed +3000000\.000000$'
+expect_lines 1 '^  Disputed +0\.000000$'
+expect_lines 1 '^  Unassigned +15000\.000000$'
+expect_lines 1 '^  Building +3015000\.000000$'
+expect_lines 10 '^  Pocket .*: 1500\.000000 m'
+
+# Both ways round: 9,000 whole walls, 17,910 half walls and 9,900 floors.
+expect_lines 73620 '^  F[0-9]+ +F[0-9]+ '
+
+run 0 boxes tower.json
+expect_lines 10000 ' 300\.000000  "F[0-9]+"$'
+
+run 0 compare tower.json redrawn.json
+
+run 1 compare tower.json amended.json
+expect_lines 1 '^  Transfer [0-9]'
+expect_lines 1 '^  Transfer 1, from "F10" to "F0" and "F10": 0\.300000 m'
+expect_lines 2 '^  (F11|F110) +1 '
+
+# A diagonal wall that's drawn in steps of one centimeter.
+awk 'BEGIN {
+  n = 50000
+  printf "{\"building\":[{\"floor\":0,\"ceiling\":1,\"outline\":[[0,0],[%d,0],[%d,%d],[0,%d]]}],", n, n, n, n
+  printf "\"units\":[{\"name\":\"A\",\"kind\":\"common\",\"parts\":[{\"floor\":0,\"ceiling\":1,\"outline\":[[0,0]"
+  for (y = 0; y < n; y++) printf ",[%d,%d],[%d,%d]", n - y, y, n - y, y + 1
+  printf ",[0,%d]]}]}]}\n", n
+}' > steps.json
+
+run 1 check steps.json
+expect_lines 1 '^  Singly claimed +1250\.025000$'
+expect_lines 1 '^  Pocket 1, next to "A": 1249\.975000 m'
