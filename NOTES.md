@@ -19,3 +19,21 @@
 4. Redrawing the same space with different boxes is never reported as a transfer.
 5. No space changes hands without being listed, and no neighbor of that space is left out.
 6. An outline that can't be read in exactly one way is refused, and never guessed at.
+
+## Other rules
+- Unassigned space is one pocket where it's joined by faces, and not where it meets only at an edge.
+- Space outside the building that several units claim is listed once, as a claim outside the
+  building, with all of their names.
+- Units share walls and floors as they're drawn, so disputed space and space outside the building
+  count too.
+- Any change in who claims some space is a transfer, including one from or to nobody, and one that
+  begins or settles a dispute. A unit's gains and losses count all that it claims.
+- A unit isn't an affected neighbor of a transfer that names it, but may be one of another transfer.
+  Its area is the face that it shares with the transferred space in either version.
+- A name loses invisible characters and extra spaces, and its accents are composed. One plan can't
+  have names that differ only in case. Between versions, any other difference in a name, even of
+  case, makes it a new unit, so its space is reported as transferred.
+- An outline is refused if it goes around some area twice, or around two areas in opposite
+  directions. A repeated corner, or a spike with no width, is accepted and adds nothing.
+- An unknown or repeated field is refused. Only a plan's first mistake is reported.
+- The boxes that are printed depend only on the space, and not on how it was drawn.
