@@ -50,29 +50,9 @@ pub proof fn selection_adds_up<T: Exact>(
 
   prove every cube: Cube {
     items.filter(keep).count(item => box_of(item).has(cube)) == if is_in(cube) { 1 } else { 0 }
-  } by {
-    count_after_filter(items, keep, item => box_of(item).has(cube), is_in(cube))
-  }
-
-  prove every cube: Cube {
-    items.filter(keep).map(box_of).count(box => box.has(cube))
-      == items.filter(keep).count(item => box_of(item).has(cube))
   }
 
   tiles_add_up(items.filter(keep).map(box_of), is_in)
-}
-
-proof fn count_after_filter<T: Exact>(
-  items: [T],
-  keep: fn(T) -> Bool,
-  is_counted: fn(T) -> Bool,
-  are_kept: Bool,
-) {
-  require every item in items {
-    if is_counted(item) { keep(item) == are_kept }
-  }
-
-  claim items.filter(keep).count(is_counted) == if are_kept { items.count(is_counted) } else { 0 }
 }
 
 proof fn tiles_add_up(boxes: [Box], is_in: fn(Cube) -> Bool) {
@@ -146,10 +126,6 @@ proof fn sheet_adds_up(boxes: [Box], is_in: fn(Cube) -> Bool, x: Int) {
 proof fn column_adds_up(boxes: [Box], is_in: fn(Cube) -> Bool, x: Int, y: Int) {
   require tiles(boxes, is_in)
   claim cubes_in_column(is_in, x, y) == boxes.sum(box => in_column(box, x, y))
-
-  prove every z in range_list(-reach, reach) {
-    boxes.sum(box => in_cube(box, x, y, z)) == boxes.count(box => box.has(Cube { x, y, z }))
-  }
 
   prove every box in boxes {
     in_column(box, x, y) == range_list(-reach, reach).sum(z => in_cube(box, x, y, z))
