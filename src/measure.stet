@@ -55,6 +55,8 @@ pub proof fn selection_adds_up<T: Exact>(
   tiles_add_up(items.filter(keep).map(box_of), is_in)
 }
 
+// The count is taken a column and then a sheet at a time. At each level, the sum over positions and
+// the sum over boxes are swapped.
 proof fn tiles_add_up(boxes: [Box], is_in: fn(Cube) -> Bool) {
   require tiles(boxes, is_in)
   claim boxes.sum(box => box.volume()) == cubes_where(is_in)
