@@ -21,10 +21,15 @@ pub Problem is Shown {
 // that the outline winds around a point.
 data Side { x: Coordinate, y: Span, turn: i8 }
 
+Side is sweep.Swept {
+  fn span(self) -> Span { @y }
+  fn section(present: [Side]) -> List<Run> { enclosed_runs(present) }
+}
+
 // Returns boxes that don't overlap, and that fill the outline between two heights. The outline may
 // run either way around, and may touch itself, as it has to in order to go around a shaft.
 pub fn fill(corners: [Corner], heights: Span) -> List<Box> {
-  strips = sweep.extrude(sides_along_y(corners), side => side.y, enclosed_runs)
+  strips = sweep.extrude(sides_along_y(corners))
   (first, _) = strips.first() else fail Problem.encloses_nothing
   if first.winding.abs() != 1 or strips.any(((run, _)) => run.winding != first.winding) {
     fail Problem.crosses_itself

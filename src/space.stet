@@ -20,6 +20,10 @@ pub spec fn Box.has(self, cube: Cube) -> Bool {
   @x.has(cube.x) and @y.has(cube.y) and @z.has(cube.z)
 }
 
+pub spec fn takes_in(boxes: [Box], cube: Cube) -> Bool {
+  any box in boxes { box.has(cube) }
+}
+
 pub spec fn Box.corner(self) -> Cube { Cube { x: @x.low, y: @y.low, z: @z.low } }
 
 pub fn Span.length(self) -> Int { @high - @low }
