@@ -2,21 +2,35 @@
 import ./division { Piece, covers }
 import ./measure
 import ./plan { Holding, Kind, Label, Plan }
-import ./space { Box, Cube }
+import ./space { Box, Cube, takes_in }
 import ./tidy
 
 // What two versions say of the same space.
 pub data Change { before: Holding, after: Holding }
+
+pub spec fn Change.describes(self, before: Plan, after: Plan, cube: Cube) -> Bool {
+  @before.describes(before, cube) and @after.describes(after, cube)
+}
 
 pub fn Change.is_transfer(self) -> Bool { @before.claimants != @after.claimants }
 
 // The units that have the space in either version.
 pub fn Change.claimants(self) -> Set<Text> { @before.claimants.union(@after.claimants) }
 
-// Two changes are equal if their keys are.
 pub type ChangeKey = ((Bool, List<Text>), (Bool, List<Text>))
 
 pub fn Change.key(self) -> ChangeKey { (@before.key(), @after.key()) }
+
+pub spec fn Change.agrees_with(self, other: Change) -> Bool {
+  @before.agrees_with(other.before) and @after.agrees_with(other.after)
+}
+
+pub proof fn keys_tell_apart(one: Change, other: Change) {
+  claim (one.key() == other.key()) == one.agrees_with(other)
+
+  plan.keys_tell_apart(one.before, other.before)
+  plan.keys_tell_apart(one.after, other.after)
+}
 
 // A box that has the same change throughout, which may be no change at all.
 pub data Parcel { box: Box, change: Change }
@@ -111,10 +125,30 @@ fn Amendment.transferred_parcels(self) -> List<Parcel> {
 // All the space that has one change.
 pub data Difference { change: Change, boxes: List<Box> }
 
+// The number of boxes that have the cube, in all of the differences.
+pub spec fn times_listed(differences: [Difference], cube: Cube) -> Int {
+  differences.sum(difference => difference.boxes.count(box => box.has(cube)))
+}
+
+// It has some space, and says of all of it what the two plans do.
+pub spec fn Difference.is_true_of(self, before: Plan, after: Plan) -> Bool {
+  not @boxes.is_empty() and every cube: Cube {
+    if takes_in(@boxes, cube) { @change.describes(before, after, cube) }
+  }
+}
+
 pub fn Amendment.transfers(self) -> List<Difference> {
   // However the plans are drawn, there's a transfer only if some space changes hands, and always
   // then.
   claim result.is_empty() == every cube: Cube { not changes_hands(@before, @after, cube) }
+
+  // Whatever changes hands is listed once, with its claimants before and after, and nothing else
+  // is.
+  claim every cube: Cube {
+    times_listed(result, cube) == Int(changes_hands(@before, @after, cube))
+  }
+
+  claim every transfer in result { transfer.is_true_of(@before, @after) }
 
   parcels = @transferred_parcels()
   prove if parcels.size > 0 {
@@ -122,28 +156,75 @@ pub fn Amendment.transfers(self) -> List<Difference> {
       and changes_hands(@before, @after, parcels[0].box.corner())
   }
 
-  grouped(parcels)
+  @grouped(parcels)
 }
 
-// Space that joins or leaves the building, and keeps its claimants.
+// The cube joins or leaves the building, and keeps its claimants.
+pub spec fn is_only_rebuilt(before: Plan, after: Plan, cube: Cube) -> Bool {
+  before.is_inside(cube) != after.is_inside(cube) and not changes_hands(before, after, cube)
+}
+
+fn Change.is_of_building_alone(self) -> Bool {
+  not @is_transfer() and @before.is_inside != @after.is_inside
+}
+
 pub fn Amendment.building_changes(self) -> List<Difference> {
-  grouped(@parcels.filter(parcel => {
-    not parcel.change.is_transfer()
-      and parcel.change.before.is_inside != parcel.change.after.is_inside
-  }))
+  claim result.is_empty() == every cube: Cube { not is_only_rebuilt(@before, @after, cube) }
+  claim every cube: Cube {
+    times_listed(result, cube) == Int(is_only_rebuilt(@before, @after, cube))
+  }
+
+  claim every difference in result { difference.is_true_of(@before, @after) }
+
+  proof measure.selection_adds_up(
+    @parcels,
+    parcel => parcel.box,
+    parcel => parcel.change.is_of_building_alone(),
+    cube => is_only_rebuilt(@before, @after, cube),
+  )
+  parcels = @parcels.filter(parcel => parcel.change.is_of_building_alone())
+  prove if parcels.size > 0 {
+    parcels[0].box.has(parcels[0].box.corner())
+      and is_only_rebuilt(@before, @after, parcels[0].box.corner())
+  }
+
+  @grouped(parcels)
 }
 
 // The differences and their boxes are lowest first, and don't depend on how the plans were drawn.
-fn grouped(parcels: [Parcel]) -> List<Difference> {
-  claim result.is_empty() == parcels.is_empty()
+fn Amendment.grouped(self, parcels: [Parcel]) -> List<Difference> {
+  proved require every parcel in parcels {
+    every cube: Cube {
+      if parcel.box.has(cube) { parcel.change.describes(@before, @after, cube) }
+    }
+  }
 
-  parcels
-    .group_by(parcel => parcel.change.key())
-    .map((_, group) => Difference {
-      change: group[0].change,
-      boxes: tidy.redraw(group.map(parcel => parcel.box)),
-    })
-    .sorted_by(difference => difference.boxes[0].position())
+  proved require every cube: Cube { parcels.count(parcel => parcel.box.has(cube)) <= 1 }
+  claim result.is_empty() == parcels.is_empty()
+  claim every cube: Cube {
+    times_listed(result, cube) == parcels.count(parcel => parcel.box.has(cube))
+  }
+
+  claim every difference in result { difference.is_true_of(@before, @after) }
+
+  groups = tidy.gather(parcels, parcel => parcel.box, parcel => parcel.change.key())
+  prove every group in groups {
+    every parcel in parcels {
+      if parcel.change.key() == group.sample.change.key() {
+        parcel.change.agrees_with(group.sample.change)
+      }
+    }
+  } by {
+    keys_tell_apart(parcel.change, group.sample.change)
+  }
+
+  prove every group in groups {
+    every cube: Cube {
+      if takes_in(group.boxes, cube) { group.sample.change.describes(@before, @after, cube) }
+    }
+  }
+
+  groups.map(group => Difference { change: group.sample.change, boxes: group.boxes })
 }
 
 // The old plan's units in its order, and then those that are new.

@@ -65,7 +65,12 @@ pub fn Holding.of(labels: Set<Label>) -> Holding {
 pub fn Holding.is_open_air(self) -> Bool { not @is_inside and @claimants.is_empty() }
 
 // The claimants, in an order that doesn't depend on the drawing.
-pub fn Holding.names(self) -> List<Text> { @claimants.keys().sorted() }
+pub fn Holding.names(self) -> List<Text> {
+  claim result.size == @claimants.size
+  claim every name: Text { result.has(name) == @claimants.has(name) }
+
+  @claimants.keys().sorted()
+}
 
 // `outside` is space that's claimed, but isn't in the building.
 pub type Status = singly_claimed | disputed | unassigned | outside
@@ -94,5 +99,17 @@ pub fn Holding.status(self) -> Status {
   }
 }
 
-// Two holdings are equal if their keys are.
 pub fn Holding.key(self) -> (Bool, List<Text>) { (@is_inside, @names()) }
+
+pub spec fn Holding.agrees_with(self, other: Holding) -> Bool {
+  @is_inside == other.is_inside
+    and every name: Text { @claimants.has(name) == other.claimants.has(name) }
+}
+
+pub proof fn keys_tell_apart(one: Holding, other: Holding) {
+  claim (one.key() == other.key()) == one.agrees_with(other)
+
+  if one.agrees_with(other) {
+    same_members_sorted(one.names(), other.names(), (a, b) => a < b)
+  }
+}

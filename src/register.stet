@@ -2,7 +2,7 @@
 import ./division
 import ./measure
 import ./plan { Holding, Plan }
-import ./space { Box, Cube }
+import ./space { Box, Cube, takes_in }
 import ./tidy
 
 // A box that has the same holding throughout.
@@ -51,11 +51,21 @@ pub data Region { holding: Holding, boxes: List<Box> }
 
 // The regions and their boxes are lowest first, and don't depend on how the plan was drawn.
 pub fn Register.regions(self) -> List<Region> {
-  groups = @lots.group_by(lot => lot.holding.key())
-  groups
-    .map((_, lots) => Region {
-      holding: lots[0].holding,
-      boxes: tidy.redraw(lots.map(lot => lot.box)),
-    })
-    .sorted_by(region => region.boxes[0].position())
+  // Whatever is in the building or is claimed is in exactly one box, and nothing else is in any.
+  claim every cube: Cube {
+    result.sum(region => region.boxes.count(box => box.has(cube)))
+      == Int(@plan.is_inside(cube) or @plan.is_claimed(cube))
+  }
+
+  // A region has some space, and names exactly the units that claim it.
+  claim every region in result { not region.boxes.is_empty() }
+  claim every region in result {
+    every cube: Cube {
+      if takes_in(region.boxes, cube) { region.holding.describes(@plan, cube) }
+    }
+  }
+
+  tidy
+    .gather(@lots, lot => lot.box, lot => lot.holding.key())
+    .map(group => Region { holding: group.sample.holding, boxes: group.boxes })
 }
