@@ -25,23 +25,63 @@ pub spec fn Contact.is_between(self, boxes: [Box]) -> Bool {
     and meet(boxes[@lower], boxes[@upper], @axis)
 }
 
+pub spec fn lists(contacts: [Contact], lower: Int, upper: Int, axis: Axis) -> Bool {
+  any contact in contacts {
+    contact.lower == lower and contact.upper == upper and contact.axis == axis
+  }
+}
+
+// The boxes meet, and don't overlap.
+pub spec fn abut(lower: Box, upper: Box, axis: Axis) -> Bool {
+  lower.along(axis).high == upper.along(axis).low and meet(lower, upper, axis)
+}
+
+pub spec fn misses_none(contacts: [Contact], boxes: [Box]) -> Bool {
+  every axis: Axis {
+    every lower, below in boxes {
+      every upper, above in boxes {
+        if abut(below, above, axis) { lists(contacts, lower, upper, axis) }
+      }
+    }
+  }
+}
+
 pub fn contacts(boxes: [Box]) -> List<Contact> {
   claim every contact in result { contact.is_between(boxes) }
+  claim misses_none(result, boxes)
 
-  var found = List<Contact>()
-  for axis in Axis.all {
-    for (lower, upper) in facing_pairs(boxes, axis) {
-      area = shared_area(boxes[lower], boxes[upper], axis)
-      if area > 0 { found.push(Contact { lower, upper, axis, area }) }
+  contacts_along(boxes, :x) + contacts_along(boxes, :y) + contacts_along(boxes, :z)
+}
+
+fn contacts_along(boxes: [Box], axis: Axis) -> List<Contact> {
+  claim every contact in result { contact.is_between(boxes) }
+  claim every lower, below in boxes {
+    every upper, above in boxes {
+      if abut(below, above, axis) { lists(result, lower, upper, axis) }
     }
+  }
+
+  pairs = facing_pairs(boxes, axis)
+  var found = List<Contact>()
+  for at, (lower, upper) in pairs {
+    invariant every contact in found { contact.is_between(boxes) }
+    invariant every i in 0..at {
+      if boxes.get(pairs[i].0) is some(below)
+          and boxes.get(pairs[i].1) is some(above)
+          and abut(below, above, axis) {
+        lists(found, pairs[i].0, pairs[i].1, axis)
+      }
+    }
+
+    area = shared_area(boxes[lower], boxes[upper], axis)
+    if area > 0 { found.push(Contact { lower, upper, axis, area }) }
   }
 
   found
 }
 
 fn shared_area(lower: Box, upper: Box, axis: Axis) -> i128 {
-  claim (result > 0)
-    == (lower.along(axis).high == upper.along(axis).low and meet(lower, upper, axis))
+  claim (result > 0) == abut(lower, upper, axis)
 
   if lower.along(axis).high != upper.along(axis).low { return 0 }
   (across, up) = axes_in_face(axis)
@@ -71,15 +111,18 @@ data Face { index: Size, box: Box, is_top: Bool }
 
 // Returns the pairs in which the first box ends where the second begins, and their faces overlap.
 fn facing_pairs(boxes: [Box], axis: Axis) -> List<(Size, Size)> {
-  var planes = Map<Int, List<Face>>()
-  for index, box in boxes {
-    planes.get_or_insert(box.along(axis).high, []).push(Face { index, box, is_top: true })
-    planes.get_or_insert(box.along(axis).low, []).push(Face { index, box, is_top: false })
+  claim every lower, below in boxes {
+    every upper, above in boxes {
+      if abut(below, above, axis) { result.has((lower, upper)) }
+    }
   }
 
+  planes = faces_by_plane(boxes, axis)
   (across, up) = axes_in_face(axis)
   var pairs = List<(Size, Size)>()
   for _, faces in planes {
+    invariant every at, plane in planes { _rest.has(at) or pairs_up(pairs, plane, across, up) }
+
     // To sweep along a stack of strips, and not through it, would compare every two of them.
     pairs.append(
       if sweep_cost(faces, across) <= sweep_cost(faces, up) {
@@ -93,6 +136,57 @@ fn facing_pairs(boxes: [Box], axis: Axis) -> List<(Size, Size)> {
   pairs
 }
 
+spec fn is_filed(
+  planes: Map<Int, List<Face>>,
+  at: Int,
+  index: Int,
+  box: Box,
+  is_top: Bool,
+) -> Bool {
+  planes.get(at) is some(faces) and any face in faces {
+    face.index == index and face.box == box and face.is_top == is_top
+  }
+}
+
+fn faces_by_plane(boxes: [Box], axis: Axis) -> Map<Int, List<Face>> {
+  claim every index, box in boxes {
+    is_filed(result, box.along(axis).high, index, box, true)
+      and is_filed(result, box.along(axis).low, index, box, false)
+  }
+
+  var planes = Map<Int, List<Face>>()
+  for index, box in boxes {
+    invariant every i in 0..index {
+      is_filed(planes, boxes[i].along(axis).high, i, boxes[i], true)
+    }
+
+    invariant every i in 0..index {
+      is_filed(planes, boxes[i].along(axis).low, i, boxes[i], false)
+    }
+
+    planes.get_or_insert(box.along(axis).high, []).push(Face { index, box, is_top: true })
+    planes.get_or_insert(box.along(axis).low, []).push(Face { index, box, is_top: false })
+  }
+
+  planes
+}
+
+spec fn Face.is_under(self, other: Face, across: Axis, up: Axis) -> Bool {
+  @is_top
+    and not other.is_top
+    and @box.along(across).overlaps(other.box.along(across))
+    and @box.along(up).overlaps(other.box.along(up))
+}
+
+// Each top in a plane is paired with each bottom that overlaps it.
+spec fn pairs_up(pairs: [(Size, Size)], faces: [Face], across: Axis, up: Axis) -> Bool {
+  every top in faces {
+    every bottom in faces {
+      if top.is_under(bottom, across, up) { pairs.has((top.index, bottom.index)) }
+    }
+  }
+}
+
 // The number of pairs that a sweep along this axis compares.
 fn sweep_cost(faces: [Face], axis: Axis) -> Int {
   ends = faces.map(face => face.box.along(axis).high).sorted()
@@ -101,10 +195,28 @@ fn sweep_cost(faces: [Face], axis: Axis) -> Int {
 }
 
 fn pairs_in_plane(faces: [Face], swept: Axis, other: Axis) -> List<(Size, Size)> {
+  claim pairs_up(result, faces, swept, other)
+
+  in_order = faces.sorted_by(face => face.box.along(swept).low)
   var pairs = List<(Size, Size)>(), open = List<Face>()
-  for face in faces.sorted_by(face => face.box.along(swept).low) {
+  for at, face in in_order {
+    invariant pairs_up(pairs, in_order[..at], swept, other)
+    invariant every i in 0..at {
+      open.has(in_order[i])
+        or in_order[i].box.along(swept).high <= in_order[at - 1].box.along(swept).low
+    }
+
     open.retain(earlier => earlier.box.along(swept).overlaps(face.box.along(swept)))
-    for earlier in open {
+    for seen, earlier in open {
+      invariant pairs_up(pairs, in_order[..at], swept, other)
+      invariant every i in 0..seen {
+        if open[i].is_under(face, swept, other) { pairs.has((open[i].index, face.index)) }
+      }
+
+      invariant every i in 0..seen {
+        if face.is_under(open[i], swept, other) { pairs.has((face.index, open[i].index)) }
+      }
+
       if earlier.is_top != face.is_top
           and earlier.box.along(other).overlaps(face.box.along(other)) {
         pairs.push(

@@ -20,12 +20,14 @@ pub fn Border.add(edit self, contact: Contact, is_from_lower: Bool) {
 
 // There's a square centimeter of face at which `lower` ends and `upper` begins.
 pub spec fn abuts(plan: Plan, lower: Text, upper: Text, axis: Axis) -> Bool {
-  any cube: Cube {
-    plan.gives(lower, cube)
-      and not plan.gives(lower, next(cube, axis))
-      and plan.gives(upper, next(cube, axis))
-      and not plan.gives(upper, cube)
-  }
+  any cube: Cube { abuts_at(plan, lower, upper, axis, cube) }
+}
+
+spec fn abuts_at(plan: Plan, lower: Text, upper: Text, axis: Axis, cube: Cube) -> Bool {
+  plan.gives(lower, cube)
+    and not plan.gives(lower, next(cube, axis))
+    and plan.gives(upper, next(cube, axis))
+    and not plan.gives(upper, cube)
 }
 
 pub spec fn share_a_face(plan: Plan, one: Text, other: Text) -> Bool {
@@ -38,21 +40,89 @@ pub spec fn share_a_face(plan: Plan, one: Text, other: Text) -> Bool {
 pub fn borders(register: Register) -> Map<(Text, Text), Border> {
   claim every pair, _ in result { share_a_face(register.plan, pair.0, pair.1) }
 
+  // No neighbor is missed.
+  claim every one: Text {
+    every other: Text {
+      if share_a_face(register.plan, one, other) { result.has((one, other)) }
+    }
+  }
+
+  contacts = faces.contacts(register.lots.map(lot => lot.box))
   var found = Map<(Text, Text), Border>()
-  for contact in faces.contacts(register.lots.map(lot => lot.box)) {
-    for (lower, upper) in units_that_meet(register, contact) {
+  for at, contact in contacts {
+    invariant every pair, _ in found { share_a_face(register.plan, pair.0, pair.1) }
+    invariant every i in 0..at { is_recorded(found, register, contacts[i]) }
+
+    pairs = units_that_meet(register, contact)
+    for seen, (lower, upper) in pairs {
+      invariant every pair, _ in found { share_a_face(register.plan, pair.0, pair.1) }
+      invariant every i in 0..at { is_recorded(found, register, contacts[i]) }
+      invariant every i in 0..seen { found.has(pairs[i]) and found.has((pairs[i].1, pairs[i].0)) }
+
       found.get_or_insert((lower, upper), Border {}).add(contact, is_from_lower: true)
       found.get_or_insert((upper, lower), Border {}).add(contact, is_from_lower: false)
     }
   }
 
+  proof faces_are_at_contacts(register, contacts)
   found
+}
+
+// `lower` ends at the contact, and `upper` begins there.
+spec fn meet_at(register: Register, contact: Contact, lower: Text, upper: Text) -> Bool {
+  register.lots.get(contact.lower) is some(below)
+    and register.lots.get(contact.upper) is some(above)
+    and below.holding.claimants.has(lower)
+    and not above.holding.claimants.has(lower)
+    and above.holding.claimants.has(upper)
+    and not below.holding.claimants.has(upper)
+}
+
+spec fn is_recorded(
+  found: Map<(Text, Text), Border>,
+  register: Register,
+  contact: Contact,
+) -> Bool {
+  every lower: Text {
+    every upper: Text {
+      if meet_at(register, contact, lower, upper) {
+        found.has((lower, upper)) and found.has((upper, lower))
+      }
+    }
+  }
+}
+
+// The two sides of a face have different claimants, so they're in different lots.
+proof fn faces_are_at_contacts(register: Register, contacts: [Contact]) {
+  require faces.misses_none(contacts, register.lots.map(lot => lot.box))
+  claim every lower: Text {
+    every upper: Text {
+      every axis: Axis {
+        every cube: Cube {
+          if abuts_at(register.plan, lower, upper, axis, cube) {
+            any contact in contacts { meet_at(register, contact, lower, upper) }
+          }
+        }
+      }
+    }
+  } by {
+    if register.lots.find_where(lot => lot.box.has(cube)) is some(below)
+        and register.lots.find_where(lot => lot.box.has(next(cube, axis))) is some(above) {
+      prove faces.abut(register.lots[below].box, register.lots[above].box, axis)
+      prove faces.lists(contacts, below, above, axis)
+    }
+  }
 }
 
 // A unit that's on both sides of the contact has no face there.
 fn units_that_meet(register: Register, contact: Contact) -> List<(Text, Text)> {
   proved require contact.is_between(register.lots.map(lot => lot.box))
   claim every pair in result { abuts(register.plan, pair.0, pair.1, contact.axis) }
+  claim every lower: Text {
+    every upper: Text {
+      if meet_at(register, contact, lower, upper) { result.has((lower, upper)) }
+    }
+  }
 
   below = register.lots[contact.lower].holding.claimants
   above = register.lots[contact.upper].holding.claimants
