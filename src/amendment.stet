@@ -15,7 +15,15 @@ pub spec fn Change.describes(self, before: Plan, after: Plan, cube: Cube) -> Boo
 pub fn Change.is_transfer(self) -> Bool { @before.claimants != @after.claimants }
 
 // The units that have the space in either version.
-pub fn Change.claimants(self) -> Set<Text> { @before.claimants.union(@after.claimants) }
+pub fn Change.claimants(self) -> Set<Text> {
+  claim every name: Text { result.has(name) == @involves(name) }
+
+  @before.claimants.union(@after.claimants)
+}
+
+pub spec fn Change.involves(self, name: Text) -> Bool {
+  @before.claimants.has(name) or @after.claimants.has(name)
+}
 
 pub type ChangeKey = ((Bool, List<Text>), (Bool, List<Text>))
 

@@ -10,6 +10,10 @@ pub spec fn next(cube: Cube, axis: Axis) -> Cube {
   }
 }
 
+pub spec fn are_beside(one: Cube, other: Cube) -> Bool {
+  any axis: Axis { other == next(one, axis) or one == next(other, axis) }
+}
+
 // A square centimeter of face has `lower` on one side, and `upper` on the other.
 pub spec fn meet(lower: Box, upper: Box, axis: Axis) -> Bool {
   any cube: Cube { lower.has(cube) and upper.has(next(cube, axis)) }
@@ -23,6 +27,10 @@ pub spec fn Contact.is_between(self, boxes: [Box]) -> Bool {
     and @upper < boxes.size
     and @area > 0
     and meet(boxes[@lower], boxes[@upper], @axis)
+}
+
+pub spec fn Contact.joins(self, one: Int, other: Int) -> Bool {
+  (@lower == one and @upper == other) or (@lower == other and @upper == one)
 }
 
 pub spec fn lists(contacts: [Contact], lower: Int, upper: Int, axis: Axis) -> Bool {
@@ -51,6 +59,29 @@ pub fn contacts(boxes: [Box]) -> List<Contact> {
   claim misses_none(result, boxes)
 
   contacts_along(boxes, :x) + contacts_along(boxes, :y) + contacts_along(boxes, :z)
+}
+
+// If a step from one cube to the next leaves one box and enters another, they have a contact.
+pub proof fn step_is_a_contact(
+  contacts: [Contact],
+  boxes: [Box],
+  one: Int,
+  other: Int,
+  from: Cube,
+  to: Cube,
+) {
+  require misses_none(contacts, boxes), are_beside(from, to)
+  require boxes.get(one) is some(box) and box.has(from) and not box.has(to)
+  require boxes.get(other) is some(box) and box.has(to) and not box.has(from)
+  claim any contact in contacts { contact.joins(one, other) }
+
+  prove every axis: Axis {
+    if to == next(from, axis) { abut(boxes[one], boxes[other], axis) }
+  }
+
+  prove every axis: Axis {
+    if from == next(to, axis) { abut(boxes[other], boxes[one], axis) }
+  }
 }
 
 fn contacts_along(boxes: [Box], axis: Axis) -> List<Contact> {
