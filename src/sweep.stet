@@ -237,6 +237,9 @@ pub proof fn strips_match_parts<Part: Key>(
   require every part: Part { copies_at(strips, part, at) == Int(parts.has(part)) }
   require parts.count(has_point) <= 1
   claim strips.count(strip => has_point(strip.0) and strip.1.has(at)) == parts.count(has_point)
+  claim every strip in strips {
+    if strip.1.has(at) { parts.has(strip.0) }
+  }
 
   prove every strip in strips {
     if strip.1.has(at) { copies_at(strips, strip.0, at) > 0 and parts.has(strip.0) }
@@ -254,4 +257,18 @@ pub proof fn strips_match_parts<Part: Key>(
     )
     prove copies_at(strips, only, at) == 1
   }
+}
+
+pub proof fn sum_of_present<T: Swept + Plain + Equal>(items: [T], at: Int, amount: fn(T) -> Int) {
+  claim present_at(items, at).sum(amount)
+    == items.sum(item => if item.span().has(at) { amount(item) } else { 0 })
+
+  prove is_permutation(by_start(items), items)
+
+  filter_sum(by_start(items), item => item.span().has(at), amount)
+  permutation_sum(by_start(items), items, item => if item.span().has(at) {
+    amount(item)
+  } else {
+    0
+  })
 }
