@@ -25,6 +25,8 @@ pub spec fn Plan.is_claimed(self, cube: Cube) -> Bool {
   any name: Text { @gives(name, cube) }
 }
 
+pub spec fn Plan.has_distinct_names(self) -> Bool { @units.all_distinct(unit => unit.name) }
+
 // What a box in a plan belongs to.
 pub type Label = building | unit(Text)
 

@@ -4,7 +4,7 @@ import scan
 import unicode
 import ./outline { Corner }
 import ./plan { Kind, Plan, Unit }
-import ./space { Box, Coordinate, Span }
+import ./space { Box, Coordinate, Cube, Span, takes_in }
 
 data PlanEntry is Json { building: Parts, units: List<UnitEntry> }
 data UnitEntry is Json { name: Text, kind: Kind, parts: Parts }
@@ -14,13 +14,49 @@ type Parts = List<Part> where not it.is_empty(), "needs at least one part"
 // The message says where the mistake is, and what it is.
 pub data Invalid { message: Text }
 
+spec fn Part.is_well_drawn(self) -> Bool {
+  @floor < @ceiling
+    and outline.is_right_angled(@outline)
+    and outline.encloses_something(@outline)
+    and outline.is_unambiguous(@outline)
+}
+
+spec fn Part.has(self, cube: Cube) -> Bool {
+  @floor <= cube.z < @ceiling and outline.winding(@outline, cube) != 0
+}
+
+// Each part can be read in just one way, and the boxes take in the same space as the parts.
+spec fn are_filled(parts: [Part], boxes: [Box]) -> Bool {
+  (every part in parts { part.is_well_drawn() }) and every cube: Cube {
+    takes_in(boxes, cube) == any part in parts { part.has(cube) }
+  }
+}
+
+spec fn UnitEntry.is_read_as(self, unit: Unit) -> Bool {
+  unit.name == tidy_name(@name) and unit.kind == @kind and are_filled(@parts, unit.boxes)
+}
+
+spec fn PlanEntry.is_read_as(self, plan: Plan) -> Bool {
+  are_filled(@building, plan.building)
+    and plan.units.size == @units.size
+    and every index, unit in plan.units { @units[index].is_read_as(unit) }
+}
+
 pub fn read(source: Str) -> Plan {
+  claim if succeeds { json.decode_strict<PlanEntry>(source).is_read_as(result) }
+  claim if succeeds { result.has_distinct_names() }
+
   // A misspelled field is refused, since to skip it could drop a claim.
   entry = json.decode_strict<PlanEntry>(source) catch e { fail malformed(source, e) }
 
   building = fill_parts(entry.building, "the building")
   var units = List<Unit>(), taken = Set<Text>()
   for index, unit in entry.units {
+    invariant units.size == index
+      and every i, earlier in units { entry.units[i].is_read_as(earlier) }
+    invariant every earlier in units { taken.has(unicode.name_key(earlier.name)) }
+    invariant units.all_distinct(earlier => earlier.name)
+
     name = read_name(unit.name, index + 1)
     owner = "unit {json.quote(name)}"
     if not taken.add(unicode.name_key(name)) {
@@ -45,8 +81,7 @@ fn malformed(source: Str, error: json.Error) -> Invalid {
 // Two versions of a plan are matched by name, so differences that nobody can see are removed or
 // refused.
 fn read_name(written: Str, position: Int) -> Text {
-  visible = unicode.split_where(written, unicode.is_default_ignorable).join("")
-  name = unicode.nfc(unicode.words(visible).join(" "))
+  name = tidy_name(written)
   if name.is_empty() {
     fail Invalid { message: "unit {position}: the name is blank" }
   }
@@ -58,9 +93,19 @@ fn read_name(written: Str, position: Int) -> Text {
   name
 }
 
+fn tidy_name(written: Str) -> Text {
+  visible = unicode.split_where(written, unicode.is_default_ignorable).join("")
+  unicode.nfc(unicode.words(visible).join(" "))
+}
+
 fn fill_parts(parts: [Part], owner: Str) -> List<Box> {
+  claim succeeds == every part in parts { part.is_well_drawn() }
+  claim if succeeds { are_filled(parts, result) }
+
   var boxes = List<Box>()
   for index, part in parts {
+    invariant are_filled(parts[..index], boxes)
+
     if part.ceiling <= part.floor {
       fail Invalid { message: "{owner}, part {index + 1}: the ceiling isn't above the floor" }
     }
