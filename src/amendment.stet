@@ -263,8 +263,35 @@ pub fn Amendment.balances(self) -> Map<Text, Balance> {
 
 pub data KindChange { name: Text, before: Kind, after: Kind }
 
+pub spec fn changes_kind(before: Plan, after: Plan, change: KindChange) -> Bool {
+  change.before != change.after
+    and (any unit in before.units { unit.name == change.name and unit.kind == change.before })
+    and any unit in after.units { unit.name == change.name and unit.kind == change.after }
+}
+
+// The plans have the same building, and give each unit the same space and the same kind.
+pub spec fn is_only_redrawn(before: Plan, after: Plan) -> Bool {
+  (every cube: Cube {
+    before.is_inside(cube) == after.is_inside(cube) and not changes_hands(before, after, cube)
+  }) and keeps_kinds(before, after)
+}
+
+pub spec fn keeps_kinds(before: Plan, after: Plan) -> Bool {
+  every was in before.units {
+    every now in after.units {
+      if was.name == now.name { was.kind == now.kind }
+    }
+  }
+}
+
 // A common area that becomes an apartment matters to a notary, though no boundary moves.
 pub fn Amendment.kind_changes(self) -> List<KindChange> {
+  claim if @before.has_distinct_names() {
+    every change: KindChange { result.has(change) == changes_kind(@before, @after, change) }
+  }
+
+  claim if @before.has_distinct_names() { result.is_empty() == keeps_kinds(@before, @after) }
+
   kinds = Map.of(@before.units, unit => (unit.name, unit.kind))
   @after.units.filter_map(unit => {
     before = try kinds.get(unit.name)

@@ -1,10 +1,14 @@
 // The output of `register compare`.
 import ./affected
-import ./amendment { Amendment, Difference, KindChange }
+import ./amendment { Amendment, Difference, KindChange, is_only_redrawn }
 import ./wording { columns, cubic_meters, finding, holder, section }
 
 // Returns none if the two versions differ only in how they're drawn.
 pub fn write(amendment: Amendment) -> Text? {
+  proved require amendment.before.has_distinct_names()
+  claim (result is none) == is_only_redrawn(amendment.before, amendment.after)
+  claim if result is some(text) { text.starts_with("Transfers") }
+
   transfers = amendment.transfers()
   building_changes = amendment.building_changes()
   kind_changes = amendment.kind_changes()

@@ -1,7 +1,7 @@
 // The command line. This is the only module that reads files or prints.
 import cli
 import io
-import ./amendment { Amendment }
+import ./amendment { Amendment, is_only_redrawn }
 import ./boxes_report
 import ./check_report
 import ./compare_report
@@ -31,12 +31,28 @@ data Refused { message: Text }
 
 data Report { text: Text, exit: Exit }
 
+spec fn Report.is_verdict_on(self, plan: Plan) -> Bool {
+  @exit.code == if plan.is_sound() { 0 } else { 1 }
+}
+
+spec fn Report.is_verdict_on_change(self, before: Plan, after: Plan) -> Bool {
+  if is_only_redrawn(before, after) {
+    @exit.code == 0 and @text == "No space changes hands.\n"
+  } else {
+    @exit.code == 1 and @text.starts_with("Transfers")
+  }
+}
+
 fn read_plan(file: cli.File) -> Plan {
+  claim if succeeds { result.has_distinct_names() }
+
   source = io.read_text(file.path()) catch e { fail Refused { message: e.unquoted() } }
   plan_file.read(source) catch e { fail Refused { message: "{file.text()}: {e.message}" } }
 }
 
 fn check(register: Register) -> Report {
+  claim result.is_verdict_on(register.plan)
+
   totals = volumes.of_building(register)
   Report {
     text: check_report.write(register, totals),
@@ -45,6 +61,9 @@ fn check(register: Register) -> Report {
 }
 
 fn compare(amendment: Amendment) -> Report {
+  proved require amendment.before.has_distinct_names()
+  claim result.is_verdict_on_change(amendment.before, amendment.after)
+
   text = compare_report.write(amendment)
     else return Report { text: "No space changes hands.\n", exit: :all_clear }
 
@@ -52,6 +71,20 @@ fn compare(amendment: Amendment) -> Report {
 }
 
 fn run(command: Command) -> Report {
+  claim if succeeds and command is :check(file) {
+    any read_plan(from) returned plan { identical(from, file) and result.is_verdict_on(plan) }
+  }
+
+  claim if succeeds and command is :compare(old_file, new_file) {
+    any read_plan(one) returned was {
+      any read_plan(other) returned now {
+        identical(one, old_file)
+          and identical(other, new_file)
+          and result.is_verdict_on_change(was, now)
+      }
+    }
+  }
+
   match command {
     :check(file) => check(Register(read_plan(file)))
     :boxes(file) => Report { text: boxes_report.write(Register(read_plan(file))), exit: :all_clear }
@@ -65,6 +98,13 @@ fn complain(exit: Exit, message: Str) -> u8 {
 }
 
 fn main() -> u8 {
+  // A report is printed whole and gives its exit code, or else the command ends with 3.
+  claim every run(_) returned report {
+    result == 3 or (result == report.exit.code and io.printed() == report.text)
+  }
+
+  claim if run failed _ { result == 2 }
+
   command = cli.read<Command>("register") catch e { return cli.report(e) }
   report = run(command) catch e { return complain(:bad_input, e.message) }
   io.with_stdout(print => print(report.text)) catch e {

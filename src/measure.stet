@@ -47,12 +47,23 @@ pub proof fn selection_adds_up<T: Exact>(
   }
 
   claim items.filter(keep).sum(item => box_of(item).volume()) == cubes_where(is_in)
+  claim (cubes_where(is_in) > 0) == any cube: Cube { is_in(cube) }
 
   prove every cube: Cube {
     items.filter(keep).count(item => box_of(item).has(cube)) == if is_in(cube) { 1 } else { 0 }
   }
 
   tiles_add_up(items.filter(keep).map(box_of), is_in)
+  some_space_has_volume(items.filter(keep).map(box_of), is_in)
+}
+
+proof fn some_space_has_volume(boxes: [Box], is_in: fn(Cube) -> Bool) {
+  require tiles(boxes, is_in)
+  claim (boxes.sum(box => box.volume()) > 0) == any cube: Cube { is_in(cube) }
+
+  prove every box in boxes { box.volume() >= 1 }
+
+  if boxes.first() is some(first) { prove first.has(first.corner()) and is_in(first.corner()) }
 }
 
 // The count is taken a column and then a sheet at a time. At each level, the sum over positions and

@@ -92,6 +92,13 @@ pub spec fn Plan.has_status(self, cube: Cube, status: Status) -> Bool {
   }
 }
 
+// Each cube of the building has just one claimant, and no other cube has any.
+pub spec fn Plan.is_sound(self) -> Bool {
+  every cube: Cube {
+    @is_claimed(cube) == @is_inside(cube) and not @is_claimed_twice(cube)
+  }
+}
+
 pub fn Holding.status(self) -> Status {
   if not @is_inside { return :outside }
   match @claimants.size {

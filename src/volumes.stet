@@ -1,7 +1,8 @@
 // Adds up a register's space, for the building and for each unit.
 import ./measure { cubes_where }
 import ./plan { Plan, Status }
-import ./register { Register }
+import ./register { Lot, Register }
+import ./space { Cube }
 
 // In cubic centimeters.
 pub data Volumes {
@@ -26,6 +27,7 @@ pub fn of_building(register: Register) -> Volumes {
   claim result.disputed == cubes_with(plan, :disputed)
   claim result.unassigned == cubes_with(plan, :unassigned)
   claim result.outside == cubes_with(plan, :outside)
+  claim result.has_conflict() == not plan.is_sound()
 
   proof measure.selection_adds_up(
     register.lots,
@@ -33,6 +35,7 @@ pub fn of_building(register: Register) -> Volumes {
     lot => lot.holding.is_inside,
     cube => plan.is_inside(cube),
   )
+  proof statuses_add_up(register.lots)
   Volumes {
     singly_claimed: with_status(register, :singly_claimed),
     disputed: with_status(register, :disputed),
@@ -44,6 +47,8 @@ pub fn of_building(register: Register) -> Volumes {
 
 fn with_status(register: Register, status: Status) -> i128 {
   claim result == cubes_with(register.plan, status)
+  claim result == volume_with(register.lots, status)
+  claim (result > 0) == any cube: Cube { register.plan.has_status(cube, status) }
 
   proof measure.selection_adds_up(
     register.lots,
@@ -52,6 +57,20 @@ fn with_status(register: Register, status: Status) -> i128 {
     cube => register.plan.has_status(cube, status),
   )
   register.lots.filter(lot => lot.holding.status() == status).sum(lot => lot.box.volume())
+}
+
+spec fn volume_with(lots: [Lot], status: Status) -> Int {
+  lots.filter(lot => lot.holding.status() == status).sum(lot => lot.box.volume())
+}
+
+proof fn statuses_add_up(lots: [Lot]) {
+  decreases lots.size
+  claim volume_with(lots, :singly_claimed)
+      + volume_with(lots, :disputed)
+      + volume_with(lots, :unassigned)
+    == lots.filter(lot => lot.holding.is_inside).sum(lot => lot.box.volume())
+
+  if lots.size > 0 { statuses_add_up(lots[..lots.size - 1]) }
 }
 
 // The volume that each unit claims, by its status. A pair that's missing has none.

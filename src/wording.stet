@@ -47,6 +47,8 @@ pub fn holder(holding: Holding) -> Text {
 
 // A heading with its body indented below it.
 pub fn section(heading: Str, body: Str) -> Text {
+  claim result.starts_with(heading)
+
   lines = if body.is_empty() { "None".lines() } else { body.lines() }
   "{heading}\n{lines.map(line => "  {line}\n").join("")}"
 }
