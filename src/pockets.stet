@@ -1,8 +1,9 @@
 // Groups unassigned space into pockets.
 import graph { UnionFind }
 import ./faces
+import ./measure
 import ./register { Lot, Register }
-import ./space { Box }
+import ./space { Box, Cube }
 import ./tidy
 
 // Unassigned space that's joined by faces, and the units that share a face with it, by name.
@@ -10,6 +11,12 @@ pub data Pocket { boxes: List<Box>, neighbors: List<Text> }
 
 // The pockets are lowest first.
 pub fn find(register: Register) -> List<Pocket> {
+  // Whatever is unassigned is in exactly one box of one pocket, and nothing else is in any.
+  claim every cube: Cube {
+    result.sum(pocket => pocket.boxes.count(box => box.has(cube)))
+      == Int(register.plan.has_status(cube, :unassigned))
+  }
+
   lots = register.lots[..]
   var joined = UnionFind.new(), touching = List.filled(lots.size, List<Text>())
   for contact in faces.contacts(lots.map(lot => lot.box)) {
@@ -20,17 +27,51 @@ pub fn find(register: Register) -> List<Pocket> {
     }
   }
 
-  var members = Map<Size, List<Size>>()
+  var gaps = List<Gap>(), neighbors = Map<Size, Set<Text>>()
   for index, lot in lots {
-    if is_unassigned(lot) { members.get_or_insert(joined.find(index), []).push(index) }
+    invariant every cube: Cube {
+      gaps.count(gap => gap.box.has(cube))
+        == lots[..index].count(seen => is_unassigned(seen) and seen.box.has(cube))
+    }
+
+    if not is_unassigned(lot) { continue }
+    pocket = joined.find(index)
+    gaps.push(Gap { pocket, box: lot.box })
+    neighbors.get_or_insert(pocket, Set()).extend(touching[index])
   }
 
-  pockets = members.map((_, indexes) => Pocket {
-    boxes: tidy.redraw(indexes.map(index => lots[index].box)),
-    neighbors: Set.of(indexes.flat_map(index => touching[index])).keys().sorted(),
-  })
-
-  pockets.sorted_by(pocket => pocket.boxes[0].position())
+  proof unassigned_is_in_one_lot(register)
+  gathered(gaps, neighbors)
 }
 
+fn gathered(gaps: [Gap], neighbors: Map<Size, Set<Text>>) -> List<Pocket> {
+  proved require every cube: Cube { gaps.count(gap => gap.box.has(cube)) <= 1 }
+  claim every cube: Cube {
+    result.sum(pocket => pocket.boxes.count(box => box.has(cube)))
+      == gaps.count(gap => gap.box.has(cube))
+  }
+
+  tidy.gather(gaps, gap => gap.box, gap => gap.pocket).map(group => Pocket {
+    boxes: group.boxes,
+    neighbors: neighbors[group.sample.pocket].keys().sorted(),
+  })
+}
+
+// An unassigned lot, and a number that it shares with the others in its pocket.
+data Gap { pocket: Size, box: Box }
+
 fn is_unassigned(lot: Lot) -> Bool { lot.holding.status() == :unassigned }
+
+proof fn unassigned_is_in_one_lot(register: Register) {
+  claim every cube: Cube {
+    register.lots.count(lot => is_unassigned(lot) and lot.box.has(cube))
+      == Int(register.plan.has_status(cube, :unassigned))
+  }
+
+  measure.selection_adds_up(
+    register.lots,
+    lot => lot.box,
+    lot => is_unassigned(lot),
+    cube => register.plan.has_status(cube, :unassigned),
+  )
+}
