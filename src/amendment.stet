@@ -243,10 +243,71 @@ pub fn Amendment.unit_names(self) -> List<Text> {
 // All that a unit claims, in cubic centimeters, whether or not it's disputed or in the building.
 pub data Balance { kept: i128 = 0, gained: i128 = 0, lost: i128 = 0 }
 
+spec type Share = kept | gained | lost
+
+spec fn Share.counts(self, had: Bool, has: Bool) -> Bool {
+  match self {
+    :kept => had and has
+    :gained => has and not had
+    :lost => had and not has
+  }
+}
+
+spec fn share_of(balances: Map<Text, Balance>, name: Text, share: Share) -> Int {
+  balance = balances.get(name) else return 0
+  match share {
+    :kept => balance.kept
+    :gained => balance.gained
+    :lost => balance.lost
+  }
+}
+
+spec fn Parcel.is_in_share(self, name: Text, share: Share) -> Bool {
+  share.counts(@change.before.claimants.has(name), @change.after.claimants.has(name))
+}
+
+spec fn volume_in_share(parcels: [Parcel], name: Text, share: Share) -> Int {
+  parcels.filter(parcel => parcel.is_in_share(name, share)).sum(parcel => parcel.box.volume())
+}
+
 pub fn Amendment.balances(self) -> Map<Text, Balance> {
+  claim every name: Text {
+    every share: Share {
+      share_of(result, name, share) == measure.cubes_where(
+        cube => share.counts(@before.gives(name, cube), @after.gives(name, cube))
+      )
+    }
+  } by {
+    measure.selection_adds_up(
+      @parcels,
+      parcel => parcel.box,
+      parcel => parcel.is_in_share(name, share),
+      cube => share.counts(@before.gives(name, cube), @after.gives(name, cube)),
+    )
+  }
+
   var balances = Map<Text, Balance>()
-  for Parcel { box, change } in @parcels {
-    for name in change.claimants() {
+  for at, Parcel { box, change } in @parcels {
+    invariant every unit: Text {
+      every share: Share {
+        share_of(balances, unit, share) == volume_in_share(@parcels[..at], unit, share)
+      }
+    }
+
+    claimants = change.claimants()
+    for name in claimants {
+      invariant every unit: Text {
+        every share: Share {
+          share_of(balances, unit, share)
+            == volume_in_share(@parcels[..at], unit, share)
+              + if @parcels[at].is_in_share(unit, share) and not _rest.has(unit) {
+                box.volume()
+              } else {
+                0
+              }
+        }
+      }
+
       edit balance = balances.get_or_insert(name, Balance {})
       if not change.before.claimants.has(name) {
         balance.gained += box.volume()

@@ -75,12 +75,70 @@ proof fn statuses_add_up(lots: [Lot]) {
 
 // The volume that each unit claims, by its status. A pair that's missing has none.
 pub fn of_units(register: Register) -> Map<(Text, Status), i128> {
+  claim every name: Text {
+    every status: Status {
+      (result.get((name, status)) else 0) == cubes_where(
+        cube => register.plan.gives(name, cube) and register.plan.has_status(cube, status)
+      )
+    }
+  } by {
+    held_adds_up(register, name, status)
+  }
+
   var volumes = Map<(Text, Status), i128>()
-  for lot in register.lots {
-    for name in lot.holding.claimants {
-      volumes.get_or_insert((name, lot.holding.status()), 0) += lot.box.volume()
+  for at, lot in register.lots {
+    invariant every name: Text {
+      every status: Status {
+        (volumes.get((name, status)) else 0) == volume_held(register.lots[..at], name, status)
+      }
+    }
+
+    claimants = lot.holding.claimants
+    for claimant in claimants {
+      invariant every name: Text {
+        every status: Status {
+          (volumes.get((name, status)) else 0)
+            == volume_held(register.lots[..at], name, status)
+              + if is_held(lot, name, status) and not _rest.has(name) {
+                lot.box.volume()
+              } else {
+                0
+              }
+        }
+      }
+
+      volumes.get_or_insert((claimant, lot.holding.status()), 0) += lot.box.volume()
     }
   }
 
   volumes
+}
+
+spec fn is_held(lot: Lot, name: Text, status: Status) -> Bool {
+  lot.holding.claimants.has(name) and lot.holding.status() == status
+}
+
+spec fn volume_held(lots: [Lot], name: Text, status: Status) -> Int {
+  lots.filter(lot => is_held(lot, name, status)).sum(lot => lot.box.volume())
+}
+
+proof fn held_adds_up(register: Register, name: Text, status: Status) {
+  spec plan = register.plan
+  claim volume_held(register.lots, name, status)
+    == cubes_where(cube => plan.gives(name, cube) and plan.has_status(cube, status))
+
+  prove every lot in register.lots {
+    every cube: Cube {
+      if lot.box.has(cube) {
+        (lot.holding.status() == status) == plan.has_status(cube, status)
+      }
+    }
+  }
+
+  measure.selection_adds_up(
+    register.lots,
+    lot => lot.box,
+    lot => is_held(lot, name, status),
+    cube => plan.gives(name, cube) and plan.has_status(cube, status),
+  )
 }
