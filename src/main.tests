@@ -1,5 +1,8 @@
 // These tests run the real main on a simulated machine.
+import random
 import server/scenarios { CommandResult, run_command, start_command, write_file }
+import ./grid { Care, Drawing, Grid, Scale }
+import ./printed
 
 const draft: Str = embed "../examples/draft.json"
 const amended: Str = embed "../examples/amended.json"
@@ -123,5 +126,24 @@ test "a reader that goes away ends the command with 141" with scenarios {
     process = start_command("boxes draft")
     process.close_output()
     expect process.wait_for_exit(1m) == 141
+  })
+}
+
+test "check and boxes print what a generated plan says of each cell" (
+  seed: u64,
+  scale: Scale,
+  care: Care,
+) with scenarios {
+  var rng = random.new(seed)
+  lines = Grid(edit rng, scale)
+  drawing = Drawing(edit rng, care)
+  with_plans(() => {
+    write_file("plan", drawing.json(lines))
+    checked = run_command("check plan")
+    printed.expect_check(checked.stdout, checked.exit_code, lines, drawing)
+
+    divided = run_command("boxes plan")
+    expect divided.exit_code == 0
+    printed.expect_boxes(divided.stdout, lines, drawing.survey())
   })
 }

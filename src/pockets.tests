@@ -1,6 +1,6 @@
 import ./model { Sketch }
 import ./plan { Plan, Unit }
-import ./samples { Spot, around, box, small_spots, spots_in }
+import ./samples { Spot, around, box, flood, small_spots, spots_in }
 
 test "gaps that meet only at an edge are two pockets" {
   flat = Unit { name: "a", kind: :apartment, boxes: [box(0, 1, 1, 2, 0, 3), box(1, 2, 0, 1, 0, 3)] }
@@ -8,19 +8,6 @@ test "gaps that meet only at an edge are two pockets" {
     Pocket { boxes: [box(0, 1, 0, 1, 0, 3)], neighbors: ["a"] },
     Pocket { boxes: [box(1, 2, 1, 2, 0, 3)], neighbors: ["a"] },
   ]
-}
-
-fn flood(start: Spot, free: Set<Spot>) -> List<Spot> {
-  var reached: List<Spot> = [start], done = 0
-  while done < reached.size {
-    for beyond in around(reached[done]) {
-      if free.has(beyond) { reached.push_unique(beyond) }
-    }
-
-    done += 1
-  }
-
-  reached.sorted()
 }
 
 test "pockets are what a flood fills" (sketch: Sketch) {

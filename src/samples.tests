@@ -55,3 +55,17 @@ pub fn around(spot: Spot) -> List<Spot> {
   (x, y, z) = spot
   [(x - 1, y, z), (x + 1, y, z), (x, y - 1, z), (x, y + 1, z), (x, y, z - 1), (x, y, z + 1)]
 }
+
+// The free spots that are joined to `start` by faces.
+pub fn flood(start: Spot, free: Set<Spot>) -> List<Spot> {
+  var reached: List<Spot> = [start], done = 0
+  while done < reached.size {
+    for beyond in around(reached[done]) {
+      if free.has(beyond) { reached.push_unique(beyond) }
+    }
+
+    done += 1
+  }
+
+  reached.sorted()
+}

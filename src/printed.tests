@@ -1,0 +1,207 @@
+// Reads a printed report back, and compares all of it with a generated plan, a cell at a time.
+import ./grid { Cell, Drawing, Grid, Survey, all_cells, cells_of }
+import ./samples { around, box, flood, spots_in }
+
+// Splits text into its headings, each with the text that's indented below it.
+fn sections(text: Str) -> List<(Text, Text)> {
+  var found = List<(Text, Text)>()
+  for line in text.lines() {
+    if line.strip_prefix("  ") is some(inner) {
+      found[found.size - 1].1.add("{inner}\n")
+    } else if not line.is_empty() {
+      found.push((line, ""))
+    }
+  }
+
+  found
+}
+
+type Row = List<Text>
+
+fn rows(table: Str) -> List<Row> {
+  table.lines().map(
+    line => line.split_text("  ")
+      .filter(field => not field.is_blank())
+      .map(field => "{field.trim()}")
+  )
+}
+
+fn with_header(header: Row, body: [Row]) -> List<Row> {
+  if body.is_empty() { [["None"]] } else { [header] + body }
+}
+
+fn cubic_meters(amount: i128) -> Text {
+  "{amount / 1_000_000}.{Int(amount % 1_000_000).zero_pad(6)}"
+}
+
+fn square_meters(amount: i128) -> Text { "{amount / 10_000}.{Int(amount % 10_000).zero_pad(4)}" }
+
+fn quoted(names: [Text]) -> Text {
+  match names {
+    [] => "nobody"
+    [only] => "\"{only}\""
+    [first, second] => "\"{first}\" and \"{second}\""
+    else => "\"{names[0]}\", {quoted(names[1..])}"
+  }
+}
+
+// The cells of the box whose six coordinates are in a line. They have to be on the grid.
+fn cells_in(line: Str, grid: Grid) -> List<Cell> {
+  numbers = line.replace(",", "").words().filter_map(word => word.to_int())
+  lines = [grid.x, grid.y, grid.z]
+  at = List.filled_by(
+    6,
+    index => lines[index / 2].find(numbers[index]) else panic("a box is off the grid"),
+  )
+  spots_in(box(at[0], at[1], at[2], at[3], at[4], at[5]))
+}
+
+// A title, and the cells that are listed below it.
+type Finding = (Text, List<Cell>)
+
+fn expect_findings(body: Str, grid: Grid, expected: [Finding]) {
+  if expected.is_empty() {
+    expect body == "None\n"
+    return
+  }
+
+  expect sections(body).map(
+    ((heading, boxes)) => (heading, boxes.lines().flat_map(line => cells_in(line, grid)).sorted())
+  )
+    == expected.map(
+      ((title, cells)) => ("{title}: {cubic_meters(grid.volume(cells))} m³", cells.sorted())
+    )
+}
+
+fn by_title(cells: [Cell], title: fn(Cell) -> Text) -> List<Finding> {
+  cells.group_by(title).map((text, alike) => (text, alike))
+}
+
+// The wall, floor and ceiling that each unit shares with something, by their places in the table.
+type Areas = Map<(Int, Int), [i128; 3]>
+
+fn add_face(edit areas: Areas, pair: (Int, Int), face: [i128; 3]) {
+  edit total = areas.get_or_insert(pair, [0, 0, 0])
+  for index, area in face { total[index] += area }
+}
+
+fn area_rows(areas: Areas, first: [Text], second: [Text]) -> List<Row> {
+  areas.keys()
+    .sorted()
+    .map(pair => [first[pair.0], second[pair.1]] + areas[pair].map(square_meters))
+}
+
+fn place(names: [Text], name: Text) -> Int { names.find(name) else panic("a claimant is a unit") }
+
+type State = singly_claimed | disputed | unassigned | outside | open_air
+
+fn state(survey: Survey, cell: Cell) -> State {
+  match (survey.building.has(cell), survey.claimants(cell).size) {
+    (true, 0) => :unassigned
+    (true, 1) => :singly_claimed
+    (true, _) => :disputed
+    (false, 0) => :open_air
+    (false, _) => :outside
+  }
+}
+
+fn cells_that_are(survey: Survey, wanted: State) -> List<Cell> {
+  all_cells().filter(cell => state(survey, cell) == wanted)
+}
+
+fn holder(survey: Survey, cell: Cell) -> Text {
+  quoted(survey.claimants(cell))
+    + if survey.building.has(cell) { "" } else { " (outside the building)" }
+}
+
+pub fn expect_boxes(report: Str, grid: Grid, survey: Survey) {
+  var listed = List<(Cell, Text)>()
+  for row in rows(report)[1..] {
+    cells = cells_in(row[..3].join(" "), grid)
+    expect row[3] == cubic_meters(grid.volume(cells))
+    for cell in cells { listed.push((cell, row[4])) }
+  }
+
+  expect listed.sorted()
+    == all_cells()
+      .sorted()
+      .filter(cell => state(survey, cell) != :open_air)
+      .map(cell => (cell, holder(survey, cell)))
+}
+
+pub fn expect_check(report: Str, exit_code: Int, grid: Grid, drawing: Drawing) {
+  survey = drawing.survey()
+  is_sound = all_cells().all(cell => state(survey, cell) is :singly_claimed | :open_air)
+  expect exit_code == if is_sound { 0 } else { 1 }
+
+  bodies = Map.of_pairs(sections(report))
+  expect rows(bodies["Volumes (m³)"]) == volume_rows(grid, survey)
+  expect rows(bodies["Units (m³)"]) == unit_rows(grid, drawing, survey)
+  for (heading, conflict) in [
+    ("Double claims", State.disputed),
+    ("Claims outside the building", State.outside),
+  ] {
+    expect_findings(
+      bodies[heading],
+      grid,
+      by_title(cells_that_are(survey, conflict), cell => quoted(survey.claimants(cell))),
+    )
+  }
+
+  expect_findings(bodies["Unassigned pockets"], grid, pockets(survey))
+  expect rows(bodies["Shared walls and floors (m²)"]) == border_rows(grid, drawing, survey)
+}
+
+fn volume_rows(grid: Grid, survey: Survey) -> List<Row> {
+  [
+    ["Singly claimed", cubic_meters(grid.volume(cells_that_are(survey, :singly_claimed)))],
+    ["Disputed", cubic_meters(grid.volume(cells_that_are(survey, :disputed)))],
+    ["Unassigned", cubic_meters(grid.volume(cells_that_are(survey, :unassigned)))],
+    ["Building", cubic_meters(grid.volume(survey.building.keys()))],
+  ]
+}
+
+fn unit_rows(grid: Grid, drawing: Drawing, survey: Survey) -> List<Row> {
+  body = drawing.units.map(unit => {
+    cells = cells_of(unit.parts).keys()
+    [unit.name, unit.kind] + [State.singly_claimed, :disputed, :outside].map(
+      wanted => cubic_meters(grid.volume(cells.filter(cell => state(survey, cell) == wanted)))
+    )
+  })
+
+  with_header(["Unit", "Kind", "Singly claimed", "Disputed", "Outside"], body)
+}
+
+fn pockets(survey: Survey) -> List<Finding> {
+  free = Set.of(cells_that_are(survey, :unassigned))
+  var found = List<Finding>()
+  for start in free {
+    if found.any(((_, cells)) => cells.has(start)) { continue }
+    cells = flood(start, free)
+    names = Set.of(cells.flat_map(around).flat_map(cell => survey.claimants(cell))).keys().sorted()
+    found.push(("Pocket {found.size + 1}, next to {quoted(names)}", cells))
+  }
+
+  found
+}
+
+fn border_rows(grid: Grid, drawing: Drawing, survey: Survey) -> List<Row> {
+  names = drawing.units.map(unit => unit.name)
+  var areas: Areas = Map()
+  for cell, here in survey.claims {
+    for beyond in around(cell) {
+      there = survey.claimants(beyond)
+      for unit in here.filter(name => not there.has(name)) {
+        for neighbor in there.filter(name => not here.has(name)) {
+          add_face(
+            edit areas,
+            (place(names, unit), place(names, neighbor)),
+            grid.face(cell, beyond),
+          )
+        }
+      }
+    }
+  }
+
+  with_header(["Unit", "Neighbor", "Wall", "Floor", "Ceiling"], area_rows(areas, names, names))
+}
