@@ -122,6 +122,30 @@ pub fn Drawing.new(edit rng: Rng, care: Care) -> Drawing {
   Drawing { building, units }
 }
 
+// The same space in other outlines, with the units in another order.
+pub fn Drawing.redrawn(self, edit rng: Rng) -> Drawing {
+  var units = @units.map(unit => Owner { ..unit, parts: in_strips(edit rng, cells_of(unit.parts)) })
+  rng.shuffle(edit units)
+  Drawing { building: in_strips(edit rng, cells_of(@building)), units }
+}
+
+pub type Edit = nudge_unit | nudge_building | sell_part | add_unit | remove_unit | change_kind
+
+pub fn Drawing.amend(edit self, edit rng: Rng, change: Edit) {
+  (one, other) = (rng.below(@units.size), rng.below(@units.size))
+  match change {
+    :nudge_unit => toggle_a_cell(edit rng, edit @units[one].parts)
+    :nudge_building => toggle_a_cell(edit rng, edit @building)
+    :sell_part => if @units[one].parts.size > 1 {
+      part = @units[one].parts.remove(0)
+      @units[other].parts.push(part)
+    }
+    :add_unit => @units.push(any_unit(edit rng, "New {rng.next()}"))
+    :remove_unit => if @units.size > 1 { @units.remove(one) }
+    :change_kind => @units[one].kind = pick(edit rng, kinds)
+  }
+}
+
 fn toggle_a_cell(edit rng: Rng, edit parts: List<Part>) {
   var cells = cells_of(parts)
   if cells.size > 1 and rng.chance(0.4) {

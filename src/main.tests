@@ -1,7 +1,7 @@
 // These tests run the real main on a simulated machine.
 import random
 import server/scenarios { CommandResult, run_command, start_command, write_file }
-import ./grid { Care, Drawing, Grid, Scale }
+import ./grid { Care, Drawing, Edit, Grid, Scale }
 import ./printed
 
 const draft: Str = embed "../examples/draft.json"
@@ -9,6 +9,9 @@ const amended: Str = embed "../examples/amended.json"
 const draft_boxes: Str = embed "../examples/draft.boxes.txt"
 const draft_check: Str = embed "../examples/draft.check.txt"
 const comparison: Str = embed "../examples/compare.txt"
+
+const empty_building =
+  `{"building": [{"floor": 0, "ceiling": 3, "outline": [[0,0], [2,0], [2,2], [0,2]]}], "units": []}`
 
 fn with_plans(scene: fn()) {
   scenarios.run(main, autostart: false, files: [("draft", draft), ("amended", amended)], scene)
@@ -121,6 +124,29 @@ test "a plan that can't be used ends the command with 2" with scenarios {
   })
 }
 
+test "every command refuses an outline that crosses itself, and prints no report" with scenarios {
+  with_plans(() => {
+    bow_tie = "[[0,0], [1,0], [1,2], [2,2], [2,1], [0,1]]"
+    write_file("bad", empty_building.replace("[[0,0], [2,0], [2,2], [0,2]]", bow_tie))
+    expect run_command(each("check bad", "boxes bad", "compare bad draft", "compare draft bad"))
+      == CommandResult {
+        exit_code: 2,
+        stderr: "register: bad: the building, part 1: the outline crosses itself\n",
+      }
+  })
+}
+
+test "a building with no units is one pocket" with scenarios {
+  with_plans(() => {
+    write_file("empty", empty_building)
+    checked = run_command("check empty")
+    expect checked.exit_code == 1
+    expect checked.stdout.contains(
+      "Pocket 1, next to nobody: 0.000012 m³\n    x 0 to 2, y 0 to 2, z 0 to 3\n\n"
+    )
+  })
+}
+
 test "a reader that goes away ends the command with 141" with scenarios {
   with_plans(() => {
     process = start_command("boxes draft")
@@ -145,5 +171,44 @@ test "check and boxes print what a generated plan says of each cell" (
     divided = run_command("boxes plan")
     expect divided.exit_code == 0
     printed.expect_boxes(divided.stdout, lines, drawing.survey())
+  })
+}
+
+type Edits = List<Edit> where it.size <= 8
+
+test "compare prints what generated edits do to each cell" (
+  seed: u64,
+  scale: Scale,
+  care: Care,
+  edits: Edits,
+) with scenarios {
+  var rng = random.new(seed)
+  lines = Grid(edit rng, scale)
+  before = Drawing(edit rng, care)
+  var after = before.redrawn(edit rng)
+  for change in edits { after.amend(edit rng, change) }
+  with_plans(() => {
+    write_file("before", before.json(lines))
+    write_file("after", after.json(lines))
+    compared = run_command("compare before after")
+    printed.expect_comparison(compared.stdout, compared.exit_code, lines, before, after)
+  })
+}
+
+test "a generated plan that's redrawn has the same boxes, and no transfer" (
+  seed: u64,
+  scale: Scale,
+  care: Care,
+) with scenarios {
+  var rng = random.new(seed)
+  lines = Grid(edit rng, scale)
+  original = Drawing(edit rng, care)
+  redrawn = original.redrawn(edit rng)
+  with_plans(() => {
+    write_file("original", original.json(lines))
+    write_file("redrawn", redrawn.json(lines))
+    expect run_command("boxes redrawn") == run_command("boxes original")
+    expect run_command("compare original redrawn")
+      == CommandResult { stdout: "No space changes hands.\n" }
   })
 }

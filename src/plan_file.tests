@@ -32,6 +32,7 @@ test "a mistake in a drawing is named with its unit and part" {
     == `unit "Flat", part 2: the ceiling isn't above the floor`
   expect refusal("[9,8]", "[8,8]")
     == "the building, part 1: the side from [9, 0] to [8, 8] is slanted"
+  expect refusal("[2,1], [2,2], ", "") == `unit "Store", part 1: the outline encloses no area`
 }
 
 test "a mistake in the JSON is named with its line" {

@@ -205,3 +205,91 @@ fn border_rows(grid: Grid, drawing: Drawing, survey: Survey) -> List<Row> {
 
   with_header(["Unit", "Neighbor", "Wall", "Floor", "Ceiling"], area_rows(areas, names, names))
 }
+
+pub fn expect_comparison(report: Str, exit_code: Int, grid: Grid, before: Drawing, after: Drawing) {
+  (was, now) = (before.survey(), after.survey())
+  moved = all_cells().filter(cell => was.claimants(cell) != now.claimants(cell))
+  rebuilt = all_cells()
+    .filter(cell => was.building.has(cell) != now.building.has(cell) and not moved.has(cell))
+  kinds = kind_lines(before, after)
+  if moved.is_empty() and rebuilt.is_empty() and kinds.is_empty() {
+    expect exit_code == 0 and report == "No space changes hands.\n"
+    return
+  }
+
+  expect exit_code == 1
+
+  bodies = Map.of_pairs(sections(report))
+  var transfers = by_title(moved, cell => "from {holder(was, cell)} to {holder(now, cell)}")
+  for index in 0..transfers.size {
+    transfers[index].0 = "Transfer {index + 1}, {transfers[index].0}"
+  }
+
+  expect_findings(bodies["Transfers"], grid, transfers)
+
+  names = Set.of((before.units + after.units).map(unit => unit.name)).keys()
+  expect rows(bodies["Units that gain or lose space (m³)"]) == balance_rows(grid, names, was, now)
+  expect rows(bodies["Affected neighbors (m²)"]) == affected_rows(grid, names, transfers, was, now)
+
+  expect (bodies.get("Changes of kind") else "") == kinds
+  expect bodies.has("Changes to the building alone") == not rebuilt.is_empty()
+  if bodies.get("Changes to the building alone") is some(body) {
+    expect_findings(body, grid, by_title(rebuilt, cell => {
+      verb = if now.building.has(cell) { "Added" } else { "Removed" }
+      "{verb}, claimed by {quoted(now.claimants(cell))}"
+    }))
+  }
+}
+
+fn kind_lines(before: Drawing, after: Drawing) -> Text {
+  var lines = ""
+  for now in after.units {
+    for was in before.units {
+      if was.name == now.name and was.kind != now.kind {
+        lines.add("\"{now.name}\": from {was.kind} to {now.kind}\n")
+      }
+    }
+  }
+
+  lines
+}
+
+fn balance_rows(grid: Grid, names: [Text], was: Survey, now: Survey) -> List<Row> {
+  var body = List<Row>()
+  for name in names {
+    had = Set.of(all_cells().filter(cell => was.claimants(cell).has(name)))
+    has = Set.of(all_cells().filter(cell => now.claimants(cell).has(name)))
+    if had == has { continue }
+
+    spaces = [had, has.difference(had), had.difference(has), has]
+    body.push([name] + spaces.map(cells => cubic_meters(grid.volume(cells.keys()))))
+  }
+
+  with_header(["Unit", "Before", "Gained", "Lost", "After"], body)
+}
+
+fn affected_rows(
+  grid: Grid,
+  names: [Text],
+  transfers: [Finding],
+  was: Survey,
+  now: Survey,
+) -> List<Row> {
+  var areas: Areas = Map()
+  for index, (_, cells) in transfers {
+    for cell in cells {
+      parties = Set.of(was.claimants(cell) + now.claimants(cell))
+      for beyond in around(cell) {
+        for name in Set.of(was.claimants(beyond) + now.claimants(beyond)).difference(parties) {
+          add_face(edit areas, (place(names, name), index), grid.face(beyond, cell))
+        }
+      }
+    }
+  }
+
+  numbers = List.filled_by(transfers.size, index => "{index + 1}")
+  with_header(
+    ["Neighbor", "Transfer", "Wall", "Floor", "Ceiling"],
+    area_rows(areas, names, numbers),
+  )
+}
