@@ -158,6 +158,15 @@ pub fn Amendment.transfers(self) -> List<Difference> {
 
   claim every transfer in result { transfer.is_true_of(@before, @after) }
 
+  // A transfer has all the space with its change, so its neighbors can be looked up by that change.
+  claim every transfer in result {
+    every cube: Cube {
+      if changes_hands(@before, @after, cube) and transfer.change.describes(@before, @after, cube) {
+        takes_in(transfer.boxes, cube)
+      }
+    }
+  }
+
   parcels = @transferred_parcels()
   prove if parcels.size > 0 {
     parcels[0].box.has(parcels[0].box.corner())
@@ -214,13 +223,21 @@ fn Amendment.grouped(self, parcels: [Parcel]) -> List<Difference> {
   }
 
   claim every difference in result { difference.is_true_of(@before, @after) }
+  claim every difference in result {
+    every parcel in parcels {
+      every cube: Cube {
+        if parcel.box.has(cube) and difference.change.describes(@before, @after, cube) {
+          takes_in(difference.boxes, cube)
+        }
+      }
+    }
+  }
 
   groups = tidy.gather(parcels, parcel => parcel.box, parcel => parcel.change.key())
   prove every group in groups {
     every parcel in parcels {
-      if parcel.change.key() == group.sample.change.key() {
-        parcel.change.agrees_with(group.sample.change)
-      }
+      (parcel.change.key() == group.sample.change.key())
+        == parcel.change.agrees_with(group.sample.change)
     }
   } by {
     keys_tell_apart(parcel.change, group.sample.change)
