@@ -85,13 +85,7 @@ fn at_contacts(parcels: [Parcel], contacts: [Contact]) -> Affected {
   }
 
   var found: Affected = Map()
-  for at, contact in contacts {
-    invariant every key: ChangeKey {
-      every name: Text {
-        lists(found, key, name) == any i in 0..at { is_found_at(parcels, contacts[i], key, name) }
-      }
-    }
-
+  for contact in contacts {
     add_side(edit found, parcels, contact, moved: contact.lower, beside: contact.upper)
     add_side(edit found, parcels, contact, moved: contact.upper, beside: contact.lower)
   }

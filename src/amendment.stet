@@ -243,12 +243,6 @@ fn Amendment.grouped(self, parcels: [Parcel]) -> List<Difference> {
     keys_tell_apart(parcel.change, group.sample.change)
   }
 
-  prove every group in groups {
-    every cube: Cube {
-      if takes_in(group.boxes, cube) { group.sample.change.describes(@before, @after, cube) }
-    }
-  }
-
   groups.map(group => Difference { change: group.sample.change, boxes: group.boxes })
 }
 

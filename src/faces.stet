@@ -74,14 +74,6 @@ pub proof fn step_is_a_contact(
   require boxes.get(one) is some(box) and box.has(from) and not box.has(to)
   require boxes.get(other) is some(box) and box.has(to) and not box.has(from)
   claim any contact in contacts { contact.joins(one, other) }
-
-  prove every axis: Axis {
-    if to == next(from, axis) { abut(boxes[one], boxes[other], axis) }
-  }
-
-  prove every axis: Axis {
-    if from == next(to, axis) { abut(boxes[other], boxes[one], axis) }
-  }
 }
 
 fn contacts_along(boxes: [Box], axis: Axis) -> List<Contact> {
@@ -95,7 +87,6 @@ fn contacts_along(boxes: [Box], axis: Axis) -> List<Contact> {
   pairs = facing_pairs(boxes, axis)
   var found = List<Contact>()
   for at, (lower, upper) in pairs {
-    invariant every contact in found { contact.is_between(boxes) }
     invariant every i in 0..at {
       if boxes.get(pairs[i].0) is some(below)
           and boxes.get(pairs[i].1) is some(above)

@@ -61,8 +61,6 @@ proof fn some_space_has_volume(boxes: [Box], is_in: fn(Cube) -> Bool) {
   require tiles(boxes, is_in)
   claim (boxes.sum(box => box.volume()) > 0) == any cube: Cube { is_in(cube) }
 
-  prove every box in boxes { box.volume() >= 1 }
-
   if boxes.first() is some(first) { prove first.has(first.corner()) and is_in(first.corner()) }
 }
 

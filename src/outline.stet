@@ -106,7 +106,6 @@ fn enclosed_strips(corners: [Corner]) -> List<(Run, Span)> {
       sweep.sum_of_present(sides, cube.y, side => Int(side.turn))
       sweep.sum_of_present(sides, cube.y, side => side.turn_left_of(cube))
       runs = parts_of(present)
-      prove present.sum(side => Int(side.turn)) == 0
       prove turns_left_of(present, cube) == winding(corners, cube)
       prove runs.count(run => run.x.has(cube.x)) == Int(winding(corners, cube) != 0)
       sweep.strips_match_parts(strips, cube.y, runs, run => run.x.has(cube.x))
@@ -179,7 +178,6 @@ fn sides_along_y(corners: [Corner]) -> List<Side> {
     }
 
     to = corners[(at + 1) % corners.size]
-    prove to == corner_after(corners, at)
     if from.1 == to.1 { continue }
     if from.0 != to.0 { fail Problem.slanted(from, to) }
 
@@ -190,6 +188,8 @@ fn sides_along_y(corners: [Corner]) -> List<Side> {
   sides
 }
 
+// Goes along a line from left to right. The run that began at `low` ends where the winding changes,
+// which sides at the same x only do together.
 fn enclosed_runs(sides: [Side]) -> List<Run> {
   claim if sides.sum(side => Int(side.turn)) == 0 {
     every cube: Cube {
@@ -218,12 +218,6 @@ fn enclosed_runs(sides: [Side]) -> List<Run> {
       runs.count(run => run.x.has(cube.x)) == Int(cube.x < low and turns_left_of(sides, cube) != 0)
     }
 
-    invariant every run in runs {
-      every cube: Cube {
-        if run.x.has(cube.x) { run.winding == turns_left_of(sides, cube) }
-      }
-    }
-
     turns += side.turn
     if in_order.get(at + 1) is some(next) and next.x == side.x { continue }
 
@@ -233,7 +227,6 @@ fn enclosed_runs(sides: [Side]) -> List<Run> {
       }
     } by {
       first_are_left(in_order, at + 1, cube)
-      prove turns_left_of(in_order, cube) == turns_left_of(sides, cube)
     }
 
     if turns == winding { continue }

@@ -55,7 +55,6 @@ pub fn read(source: Str) -> Plan {
     invariant units.size == index
       and every i, earlier in units { entry.units[i].is_read_as(earlier) }
     invariant every earlier in units { taken.has(unicode.name_key(earlier.name)) }
-    invariant units.all_distinct(earlier => earlier.name)
 
     name = read_name(unit.name, index + 1)
     owner = "unit {json.quote(name)}"

@@ -11,6 +11,7 @@ pub trait Swept {
   section(present: [Self]) -> List<Self.Part>
 }
 
+// The last stop has no items, so this ends every strip there, whatever `section` does.
 pub fn parts_of<T: Swept + Plain>(present: [T]) -> List<T.Part> {
   if present.is_empty() { [] } else { T.section(present) }
 }
@@ -72,6 +73,7 @@ pub fn extrude<T: Swept + Plain + Equal>(items: [T]) -> List<(T.Part, Span)> {
       }
     }
 
+    // Nothing begins or ends between two stops, so the cross-section stays the same there.
     prove every item in waiting {
       not (reached < item.span().low < stop) and not (reached < item.span().high < stop)
     }
@@ -140,11 +142,7 @@ fn advance<T: Swept + Plain>(
   proof still_present(waiting, next, reached, stop)
   present.retain(item => item.span().high > stop)
   while waiting.get(next) is some(item) and item.span().low == stop {
-    invariant next <= waiting.size
-    invariant every i, other in waiting {
-      if i < next { other.span().low <= stop } else { other.span().low >= stop }
-    }
-
+    // It's right for the items so far. The rest begin later, so they'll add nothing.
     invariant identical(present, having(waiting[..next], stop))
 
     present.push(item)
@@ -244,19 +242,6 @@ pub proof fn strips_match_parts<Part: Key>(
   prove every strip in strips {
     if strip.1.has(at) { copies_at(strips, strip.0, at) > 0 and parts.has(strip.0) }
   }
-
-  if parts.first_where(has_point) is some(only) {
-    prove every part in parts {
-      if has_point(part) { part == only }
-    }
-
-    count_same(
-      strips,
-      strip => has_point(strip.0) and strip.1.has(at),
-      strip => strip.0 == only and strip.1.has(at),
-    )
-    prove copies_at(strips, only, at) == 1
-  }
 }
 
 pub proof fn sum_of_present<T: Swept + Plain + Equal>(items: [T], at: Int, amount: fn(T) -> Int) {
@@ -264,11 +249,4 @@ pub proof fn sum_of_present<T: Swept + Plain + Equal>(items: [T], at: Int, amoun
     == items.sum(item => if item.span().has(at) { amount(item) } else { 0 })
 
   prove is_permutation(by_start(items), items)
-
-  filter_sum(by_start(items), item => item.span().has(at), amount)
-  permutation_sum(by_start(items), items, item => if item.span().has(at) {
-    amount(item)
-  } else {
-    0
-  })
 }

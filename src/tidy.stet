@@ -113,7 +113,6 @@ proof fn covers_its_items<T>(
     prove items.filter(is_in).count(item => box_of(item).has(cube))
       == items.count(item => is_in(item) and box_of(item).has(cube))
     count_range(items, item => is_in(item) and box_of(item).has(cube))
-    count_range(group.boxes, box => box.has(cube))
   }
 }
 

@@ -127,14 +127,6 @@ proof fn held_adds_up(register: Register, name: Text, status: Status) {
   claim volume_held(register.lots, name, status)
     == cubes_where(cube => plan.gives(name, cube) and plan.has_status(cube, status))
 
-  prove every lot in register.lots {
-    every cube: Cube {
-      if lot.box.has(cube) {
-        (lot.holding.status() == status) == plan.has_status(cube, status)
-      }
-    }
-  }
-
   measure.selection_adds_up(
     register.lots,
     lot => lot.box,
