@@ -98,6 +98,11 @@ fn complain(exit: Exit, message: Str) -> u8 {
 }
 
 fn main() -> u8 {
+  claim run called or cli.read failed _
+  claim before run(wanted) {
+    any cli.read<Command>(_, _, _, _, _) returned given { identical(given, wanted) }
+  }
+
   // A report is printed whole and gives its exit code, or else the command ends with 3.
   claim every run(_) returned report {
     result == 3 or (result == report.exit.code and io.printed() == report.text)
