@@ -129,13 +129,21 @@ pub fn Drawing.redrawn(self, edit rng: Rng) -> Drawing {
   Drawing { building: in_strips(edit rng, cells_of(@building)), units }
 }
 
-pub type Edit = nudge_unit | nudge_building | sell_part | add_unit | remove_unit | change_kind
+pub type Edit =
+  | nudge_unit
+  | nudge_building
+  | add_wing
+  | sell_part
+  | add_unit
+  | remove_unit
+  | change_kind
 
 pub fn Drawing.amend(edit self, edit rng: Rng, change: Edit) {
   (one, other) = (rng.below(@units.size), rng.below(@units.size))
   match change {
     :nudge_unit => toggle_a_cell(edit rng, edit @units[one].parts)
     :nudge_building => toggle_a_cell(edit rng, edit @building)
+    :add_wing => @building.push(any_part(edit rng))
     :sell_part => if @units[one].parts.size > 1 {
       part = @units[one].parts.remove(0)
       @units[other].parts.push(part)

@@ -101,6 +101,17 @@ test "compare reports a change of kind or of the building, though nothing is tra
   })
 }
 
+test "space that leaves the building is listed with all of its claimants" with scenarios {
+  with_plans(() => {
+    write_file(
+      "low",
+      draft.replace(`600, "outline": [[0,0], [1200,0]`, `200, "outline": [[0,0], [1200,0]`),
+    )
+    expect run_command("compare draft low").stdout
+      .contains(`Removed, claimed by "Flat 1" and "Flat 2": 1.000000 m³`)
+  })
+}
+
 test "a unit with a new name is a new unit" with scenarios {
   with_plans(() => {
     write_file("renamed", amended.replace("Flat 1", "Flat 9"))
