@@ -58,24 +58,56 @@ since every different set of claimants is listed.
 
 ## What's proved, and what's tested
 
-These are proved for every plan, starting from the boxes that its outlines were filled with:
+The proofs begin with the outlines and heights that were decoded from a plan's JSON. They end with
+the boxes, names and volumes that a report is written from, and with the exit code. They hold for
+plans of any size, but don't say that a command finishes, or that it never crashes.
 
-- The division puts each cubic centimeter that's in the building or is claimed in exactly one box,
-  and that box names exactly the units that claim it.
-- The singly claimed, disputed and unassigned volumes add up to the building's volume. Each of the
-  four is the true count of such cubic centimeters.
-- Two units are found to be neighbors only if they share a face with positive area.
-- A comparison has a transfer if and only if some cubic centimeter has different claimants in the
-  two versions, so a redrawing is never one. The space that it finds to change hands is exactly
-  that space, with the right claimants before and after.
+**Outlines**
+- An outline is accepted if and only if its sides are parallel to x or y, it encloses something, and
+  it goes around all that it encloses once, in the same direction. A plan is never accepted if one
+  of its outlines isn't, or if a ceiling isn't above its floor.
+- The building and each unit have exactly the space of their parts. "Encloses" is defined by
+  counting the sides that pass to the left of a point. That this is the usual inside is proved for a
+  clockwise rectangle, and tested for other outlines.
 
-These are only tested, against a model that looks at one cubic centimeter at a time:
+**One plan**
+- Each cubic centimeter that's in the building or is claimed is in exactly one of the merged boxes,
+  which has exactly its claimants, and nothing else is in any. `boxes`, the double claims and the
+  claims outside the building are written from these.
+- The pockets have each unassigned cubic centimeter once, and nothing else.
+- The singly claimed, disputed and unassigned volumes add up to the building's. These four, and each
+  unit's own volumes, are true counts of cubic centimeters.
+- Two units are found to be neighbors if and only if one ends and the other begins at a face with
+  positive area.
 
-- filling an outline with boxes, and refusing one that crosses itself
-- grouping and merging the boxes that are printed, for `boxes`, for conflicts and for transfers
-- each unit's own volumes, gains and losses
-- that no neighbor is missed, and the areas of shared walls and floors
-- the pockets, the neighbors that a transfer affects, and changes to the building alone
+**Two versions**
+- Each cubic centimeter whose claimants change is in exactly one box of one transfer, with the right
+  claimants before and after. Nothing else is in any, so a redrawing is never a transfer. The same
+  holds for the changes to the building alone.
+- A transfer's affected neighbors are exactly the units that have no part in it, and that share a
+  face with its space in either version.
+- What each unit keeps, gains and loses are true counts, and the changes of kind are exactly those
+  between the plans.
 
-Reading the JSON, changes of kind, the wording of the reports and the exit codes are tested by
-examples.
+**Exit codes**, once the plans are accepted, and unless the command ends with 3
+- `check` ends with 0 if each cubic centimeter of the building has exactly one claimant and nothing
+  outside it has any, and otherwise with 1.
+- `compare` prints just "No space changes hands." and ends with 0 if the building, each unit's space
+  and each unit's kind are the same. Otherwise it prints a report, and ends with 1.
+
+### Only tested
+
+Generated plans go from JSON through each command, and the printed report is read back and compared
+with a model that looks at one cell of a grid at a time. They have up to about 30 units, with jagged
+outlines and shafts, on an uneven grid of 8 by 8 by 4 cells that's from 12 cm across to the largest
+allowed. That covers what isn't proved:
+
+- writing the findings as text: which go in each section, their order, names and numbers
+- the areas of shared walls and floors, and those that affected neighbors share with a transfer
+- which unassigned boxes make one pocket, and which units are next to it
+- that the printed boxes don't depend on how a plan was drawn
+- that a valid file is accepted
+
+Decoding the JSON, tidying names and the wording of errors are tested by examples, and speed on a
+tower of 10,000 flats and an outline with 100,000 corners. Arithmetic and indexes that the compiler
+can't prove safe are checked as the program runs, so a slip there stops it.
