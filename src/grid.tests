@@ -83,9 +83,11 @@ pub fn Drawing.survey(self) -> Survey {
 pub fn Survey.claimants(self, cell: Cell) -> List<Text> { @claims.get(cell) else [] }
 
 pub fn Drawing.json(self, grid: Grid) -> Text {
-  units = @units.map(
-    unit => "\{\"name\": \"{unit.name}\", \"kind\": \"{unit.kind}\", \"parts\": {parts_json(unit.parts, grid)}}"
-  )
+  units = @units.map(unit => {
+    parts = parts_json(unit.parts, grid)
+    "\{\"name\": \"{unit.name}\", \"kind\": \"{unit.kind}\", \"parts\": {parts}}"
+  })
+
   "\{\"building\": {parts_json(@building, grid)}, \"units\": [{units.join(",\n")}]}"
 }
 
