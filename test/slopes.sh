@@ -3,7 +3,7 @@
 set -eu
 
 # Writes a building of 80 by 60 m that narrows in 3,000 steps, and one hall that fills it.
-#   $1  how it's drawn: in flat `layers`, or in upright `bands` that are 1 cm wide
+#   $1  how it's drawn: in flat `layers`, in upright `bands` 1 cm wide, or by overlapping `contours`
 #   $2  the sides that slope, by their initials: left, right, front and back
 #   $3  whether the slope is its `ceiling` or its `floor`
 #   $4  how many steps lie from one part in the file to the next, so that 1 keeps them in order
@@ -53,14 +53,14 @@ try_shape() {
   reports layers.json > expected
   [ "$(grep -c '"Hall"$' expected)" = 3000 ] || { echo "$*: expected a box for each step"; exit 1; }
 
-  for style in bands; do
+  for style in contours bands; do
     hall "$style" "$@" > drawn.json
     reports drawn.json > out || { echo "$style $*: failed, or ran out of time"; exit 1; }
     cmp -s expected out || { echo "$style $*: the reports differ from those of layers"; exit 1; }
   done
 }
 
-for sides in r fb lf lrb lrfb; do
+for sides in lrfb lrb lf fb r; do
   try_shape "$sides" ceiling 1
   try_shape "$sides" floor 1237
 done
