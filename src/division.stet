@@ -1,6 +1,7 @@
 // Divides overlapping, labeled boxes into cells that don't overlap. Space is cut in two, again and
 // again, until no box has a face inside a part.
-import ./space { Axis, Box, Coordinate, Cube }
+import ./space { Axis, Box, Coordinate, Cube, takes_in }
+import ./tidy
 
 pub data Piece<L> { label: L, box: Box }
 
@@ -25,7 +26,57 @@ pub fn divide<L: Key + Copy + Owned>(pieces: [Piece<L>]) -> List<Cell<L>> {
     }
   }
 
-  divide_within(space.everywhere(), Set<L>(), pieces)
+  divide_within(space.everywhere(), Set<L>(), simplified(pieces) else pieces)
+}
+
+// Redraws each label's space, so that the work doesn't depend on how it was drawn. Thousands of a
+// label's boxes may overlap, and one label's upright bands would cut another's flat layers into a
+// cell for each pair. To redraw only some labels could bring that about, so it's all or none.
+fn simplified<L: Key + Copy + Owned>(pieces: [Piece<L>]) -> List<Piece<L>>? {
+  claim if result is some(simple) {
+    every cube: Cube {
+      every label: L { covers(simple, label, cube) == covers(pieces, label, cube) }
+    }
+  }
+
+  by_label = pieces.group_by(piece => piece.label)
+  var done = List<Piece<L>>()
+  for label, alike in by_label {
+    invariant every cube: Cube {
+      every other: L {
+        covers(done, other, cube) == (covers(pieces, other, cube) and not _rest.has(other))
+      }
+    }
+
+    boxes = try tidy.simplify(alike.map(piece => piece.box))
+    proof group_has_its_space(pieces, label, alike)
+    add_pieces(edit done, label, boxes)
+  }
+
+  done
+}
+
+proof fn group_has_its_space<L: Key + Copy + Owned>(
+  pieces: [Piece<L>],
+  label: L,
+  alike: [Piece<L>],
+) {
+  require every piece in alike { piece.label == label and pieces.has(piece) }
+  require every piece in pieces { piece.label != label or alike.has(piece) }
+  claim every cube: Cube {
+    takes_in(alike.map(piece => piece.box), cube) == covers(pieces, label, cube)
+  }
+}
+
+fn add_pieces<L: Key + Copy + Owned>(edit pieces: List<Piece<L>>, label: L, boxes: [Box]) {
+  claim every cube: Cube {
+    every other: L {
+      covers(pieces, other, cube)
+        == (covers(old pieces, other, cube) or (other == label and takes_in(boxes, cube)))
+    }
+  }
+
+  pieces.append(boxes.map(box => Piece { label, box }))
 }
 
 // `settled` has the labels that are already known to cover all of `region`.

@@ -31,3 +31,23 @@ test "boxes inside one another make six cells each" {
     List.filled_by(100, at => Piece { label: at, box: box(-at, 1 + at, -at, 1 + at, -at, 1 + at) })
   expect divide(pieces).size == 6 * 100 + 1
 }
+
+fn colored(label: Color, boxes: [Box]) -> List<Piece<Color>> {
+  boxes.map(part => Piece { label, box: part })
+}
+
+test "the cells don't depend on how each label's space is drawn" (drawn: List<(Color, SmallBox)>) {
+  whole = drawn.map(((label, small)) => Piece { label, box: small.box() })
+  crumbs =
+    whole.flat_map(piece => colored(piece.label, samples.spots_in(piece.box).map(samples.box_at)))
+  expect divide(crumbs) == divide(whole)
+}
+
+test "bands that can't be simplified aren't cut up by those that can" {
+  steps = 300
+  roof = List.filled_by(steps, step => box(step, step + 1, 0, steps, 0, step + 1))
+  wedge = List.filled_by(steps, step => box(step, step + 1, 0, steps - step, 0, step + 1))
+  expect divide(colored(:red, roof) + colored(:blue, wedge))
+      .count(cell => not cell.labels.is_empty())
+    <= 2 * steps
+}

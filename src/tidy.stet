@@ -2,12 +2,55 @@
 import ./space { Box, Cube, Span, takes_in }
 import ./sweep { present_at }
 
+// These affect only the speed.
+const batch_size = 128
+const max_growth = 32
+
+// Each cube of the space that was drawn is in just one of the boxes, and no other cube is in any.
+pub spec fn fill_once(boxes: [Box], drawn: [Box]) -> Bool {
+  every cube: Cube {
+    boxes.count(box => box.has(cube)) == Int(takes_in(drawn, cube))
+  }
+}
+
 // Returns boxes that don't overlap and that fill the same space, lowest first. They depend only on
 // that space, and not on how it was drawn.
 pub fn redraw(boxes: [Box]) -> List<Box> {
-  claim every cube: Cube {
-    result.count(box => box.has(cube)) == Int(takes_in(boxes, cube))
+  claim fill_once(result, boxes)
+
+  swept_by_halves(boxes) else swept_upward(boxes)
+}
+
+// Redraws boxes that come in any order, or returns none if that would make far more of them.
+pub fn simplify(boxes: [Box]) -> List<Box>? {
+  claim if result is some(simple) {
+    every cube: Cube { takes_in(simple, cube) == takes_in(boxes, cube) }
   }
+
+  // In this order, the steps of a slope are next to those that they can be joined to.
+  swept_by_halves(boxes.sorted_by(box => (box.z.low, box.z.high)))
+}
+
+// A sweep looks at a box again at every floor and ceiling that it passes. Under a slope that's
+// thousands of times, so the boxes in each half are joined first. Returns none as soon as that
+// makes far more boxes, as it can where a diagonal wall runs up into a slope.
+fn swept_by_halves(boxes: [Box]) -> List<Box>? {
+  claim if result is some(swept) { fill_once(swept, boxes) }
+
+  half = boxes.size / 2
+  swept = if boxes.size <= batch_size {
+    swept_upward(boxes)
+  } else {
+    first = try swept_by_halves(boxes[..half])
+    second = try swept_by_halves(boxes[half..])
+    swept_upward(first + second)
+  }
+
+  if swept.size <= max_growth * boxes.size { swept } else { none }
+}
+
+fn swept_upward(boxes: [Box]) -> List<Box> {
+  claim fill_once(result, boxes)
 
   prisms = boxes.map(box => Prism { base: Rectangle { x: box.x, y: box.y }, z: box.z })
   slabs = sweep.extrude(prisms)
