@@ -106,6 +106,32 @@ pub fn gather<T: Copy + Owned, K: Key + Copy>(
     group.covers_just(items, box_of, item => key(item) == key(group.sample))
   }
 
+  groups = merge_by_key(items, box_of, key).sorted_by(group => group.boxes[0].position())
+  prove every group in groups {
+    group.covers_just(items, box_of, item => key(item) == key(group.sample))
+  } by {
+    covers_its_items(group, items, box_of, item => key(item) == key(group.sample))
+  }
+
+  groups
+}
+
+fn merge_by_key<T: Copy + Owned, K: Key + Copy>(
+  items: [T],
+  box_of: fn(T) -> Box,
+  key: fn(T) -> K,
+) -> List<Group<T>> {
+  proved require every cube: Cube { items.count(item => box_of(item).has(cube)) <= 1 }
+  claim every cube: Cube {
+    result.sum(group => group.boxes.count(box => box.has(cube)))
+      == items.count(item => box_of(item).has(cube))
+  }
+
+  claim result.is_empty() == items.is_empty()
+  claim every group in result {
+    group.is_made_of(items.filter(item => key(item) == key(group.sample)), box_of)
+  }
+
   by_key = items.group_by(key)
   spec entries = by_key.entry_list()
   prove every entry in entries {
@@ -126,13 +152,7 @@ pub fn gather<T: Copy + Owned, K: Key + Copy>(
     sum_by_groups(items, key, by_key, item => Int(box_of(item).has(cube)))
   }
 
-  prove every group in groups {
-    group.covers_just(items, box_of, item => key(item) == key(group.sample))
-  } by {
-    covers_its_items(group, items, box_of, item => key(item) == key(group.sample))
-  }
-
-  groups.sorted_by(group => group.boxes[0].position())
+  groups
 }
 
 spec fn Group.is_made_of(self, items: [T], box_of: fn(T) -> Box) -> Bool {
