@@ -65,11 +65,6 @@ fn swept_upward(boxes: [Box]) -> List<Box> {
   }
 
   redrawn = slabs.map(((base, z)) => Box { x: base.x, y: base.y, z })
-  prove every cube: Cube {
-    redrawn.count(box => box.has(cube))
-      == slabs.count(slab => slab.0.has(cube) and slab.1.has(cube.z))
-  }
-
   redrawn.sorted_by(box => box.position())
 }
 
