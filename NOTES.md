@@ -10,6 +10,8 @@
   is a double claim, and not a shared wall.
 - **Which neighbors does an amendment affect?** Those that share a face with space that changes
   hands. A unit that only touches some other side of a unit that grows or shrinks isn't listed.
+- **Should misleading names be refused?** Names that only look alike are different units, and a
+  text-direction override is dropped, though it changes how the file reads. REVIEWS.md has examples.
 
 ## Rules that must always hold
 1. Every cubic centimeter of the building is in exactly one box, and that box names exactly the
@@ -30,9 +32,11 @@
   begins or settles a dispute. A unit's gains and losses count all that it claims.
 - A unit isn't an affected neighbor of a transfer that names it, but may be one of another transfer.
   Its area is the face that it shares with the transferred space in either version.
-- A name loses invisible characters and extra spaces, and its accents are composed. One plan can't
-  have names that differ only in case. Between versions, any other difference in a name, even of
-  case, makes it a new unit, so its space is reported as transferred.
+- A name loses extra spaces and the invisible characters that Unicode calls ignorable, and its
+  accents are composed. One plan can't have names that differ only in case, by Unicode's default
+  rules. Between versions, any other difference in a name, even of case, makes it a new unit, so its
+  space is reported as transferred.
+- A number with a point or an exponent is refused, even `300.0`.
 - An outline is refused if it goes around some area twice, or around two areas in opposite
   directions. A repeated corner, or a spike with no width, is accepted and adds nothing.
 - An unknown or repeated field is refused. Only a plan's first mistake is reported.

@@ -19,7 +19,7 @@ rounded.
 | `compare BEFORE AFTER` | transfers, what each unit gains and loses, and the affected neighbors ([example](examples/compare.txt)) | space changes hands, the building's extent changes, or a unit changes kind |
 
 A command ends with 2 if a plan or the command line is wrong, with 3 if its output couldn't be
-written, and otherwise with 0.
+written, with 141 if a pipe's reader went away, and otherwise with 0.
 
 In a table of areas, Floor and Ceiling are those of the unit in the first column.
 
@@ -54,7 +54,9 @@ the heights of its floor and its ceiling. This one has a flat on split levels, a
 - Each unit has its own name, and `compare` matches units by their names.
 
 `check` takes about 8 seconds on a tower of 100,000 flats. Units that overlap heavily cost more,
-since every different set of claimants is listed.
+since every different set of claimants is listed. A slope can be drawn in steps of 1 cm, as flat
+layers, upright bands or overlapping contours. But where a diagonal wall runs up into a slope, each
+step of one meets each step of the other, so use steps of about 10 cm there.
 
 ## What's proved, and what's tested
 
@@ -109,5 +111,6 @@ allowed. That covers what isn't proved:
 - that a valid file is accepted
 
 Decoding the JSON, tidying names and the wording of errors are tested by examples, and speed on a
-tower of 10,000 flats and an outline with 100,000 corners. Arithmetic and indexes that the compiler
-can't prove safe are checked as the program runs, so a slip there stops it.
+tower of 10,000 flats, a diagonal wall with 100,000 corners and slopes with 3,000 steps. Arithmetic
+and indexes that the compiler can't prove safe are checked as the program runs, so a slip there
+stops it.

@@ -10,7 +10,7 @@ No wrong volume, area, name or exit code was found. I tried:
 - towers of up to 100,000 flats, round and slanted walls, rooms drawn by their inner faces, and
   sloping roofs drawn in several ways
 
-### Bugs
+### Bugs, both since fixed
 Both plans have one attic that fills a building under a hipped roof, in steps of 1 cm. Drawn as flat
 layers, such a roof takes a fraction of a second, and the same space should cost about the same.
 
@@ -23,7 +23,7 @@ layers, such a roof takes a fraction of a second, and the same space should cost
    took 60 s to print 21 lines.
 
 ### For the owner to decide
-The first two are also open questions in NOTES.md.
+The first four are also open questions in NOTES.md.
 - **Are flats with a wall between them neighbors?** Drawn 10 cm apart, they aren't: the wall is a
   pocket. If plans show inner faces, no shared wall is ever reported. The alternative is a wall
   thickness, below which a gap counts as shared.
@@ -40,4 +40,4 @@ The first two are also open questions in NOTES.md.
 - **Do these plans have to be fast?** A diagonal wall that runs up through a sloping roof, both in
   steps of 1 cm over 10 m, took 27 s and 1.7 GB, and printed 376,000 lines. Fewer boxes would do,
   but only if the reports cut space in another way. An outline with 25,000 teeth of different
-  lengths took 30 s.
+  lengths took 30 s, and takes twice that since the fix.
