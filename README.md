@@ -62,7 +62,8 @@ step of one meets each step of the other, so use steps of about 10 cm there.
 
 The proofs begin with the outlines and heights that were decoded from a plan's JSON. They end with
 the boxes, names and volumes that a report is written from, and with the exit code. They hold for
-plans of any size, but don't say that a command finishes, or that it never crashes.
+plans of any size, but don't say that a command finishes, or that it never crashes. Reading the file,
+deciding whether two spellings are the same name, and writing the report's text are only tested.
 
 **Outlines**
 - An outline is accepted if and only if its sides are parallel to x or y, it encloses something, and
@@ -73,25 +74,27 @@ plans of any size, but don't say that a command finishes, or that it never crash
   clockwise rectangle, and tested for other outlines.
 
 **One plan**
-- Each cubic centimeter that's in the building or is claimed is in exactly one of the merged boxes,
-  which has exactly its claimants, and nothing else is in any. `boxes`, the double claims and the
-  claims outside the building are written from these.
+- The building and all claimed space are divided into boxes that don't overlap, and each box has
+  exactly the units that claim it. So no double claim, or claim outside the building, is missed or
+  made up.
 - The pockets have each unassigned cubic centimeter once, and nothing else.
 - The singly claimed, disputed and unassigned volumes add up to the building's. These four, and each
   unit's own volumes, are true counts of cubic centimeters.
 - Two units are found to be neighbors if and only if one ends and the other begins at a face with
-  positive area.
+  positive area. The size of that area is only tested.
 
 **Two versions**
 - Each cubic centimeter whose claimants change is in exactly one box of one transfer, with the right
-  claimants before and after. Nothing else is in any, so a redrawing is never a transfer. The same
-  holds for the changes to the building alone.
+  claimants before and after. Nothing else is in any, so a redrawing that keeps the units' names is
+  never a transfer.
+- Space that joins or leaves the building without changing hands is found once, as a change to the
+  building alone.
 - A transfer's affected neighbors are exactly the units that have no part in it, and that share a
   face with its space in either version.
 - What each unit keeps, gains and loses are true counts, and the changes of kind are exactly those
   between the plans.
 
-**Exit codes**, once the plans are accepted, and unless the command ends with 3
+**Exit codes**, once the plans are accepted and the whole report is written
 - `check` ends with 0 if each cubic centimeter of the building has exactly one claimant and nothing
   outside it has any, and otherwise with 1.
 - `compare` prints just "No space changes hands." and ends with 0 if the building, each unit's space
