@@ -1,4 +1,4 @@
-// Redraws a space with few boxes, for people to read.
+// Redraws a space with few boxes, for people to read, and so that it divides quickly.
 import ./space { Box, Cube, Span, takes_in }
 import ./sweep { present_at }
 
