@@ -13,6 +13,18 @@ const comparison: Str = embed "../examples/compare.txt"
 const empty_building =
   `{"building": [{"floor": 0, "ceiling": 3, "outline": [[0,0], [2,0], [2,2], [0,2]]}], "units": []}`
 
+// The names go into the JSON as they are, so they may have escapes.
+fn two_flats(left: Str, right: Str) -> Text {
+  """
+    \{"building": [\{"floor": 0, "ceiling": 300, "outline": [[0,0], [1000,0], [1000,600], [0,600]]}],
+     "units": [
+      \{"name": "{left}", "kind": "apartment", "parts": [
+        \{"floor": 0, "ceiling": 300, "outline": [[0,0], [400,0], [400,600], [0,600]]}]},
+      \{"name": "{right}", "kind": "apartment", "parts": [
+        \{"floor": 0, "ceiling": 300, "outline": [[400,0], [1000,0], [1000,600], [400,600]]}]}]}
+    """
+}
+
 fn with_plans(scene: fn()) {
   scenarios.run(main, autostart: false, files: [("draft", draft), ("amended", amended)], scene)
 }
@@ -143,6 +155,19 @@ test "every command refuses an outline that crosses itself, and prints no report
       == CommandResult {
         exit_code: 2,
         stderr: "register: bad: the building, part 1: the outline crosses itself\n",
+      }
+  })
+}
+
+test "every command refuses flats whose numbers read backwards, and prints no report"
+    with scenarios {
+  with_plans(() => {
+    write_file("good", two_flats("Flat 12", "Flat 21"))
+    write_file("bad", two_flats("Flat \u{202E}12\u{202C}", "Flat \u{202E}21\u{202C}"))
+    expect run_command(each("compare good bad", "compare bad good", "check bad", "boxes bad"))
+      == CommandResult {
+        exit_code: 2,
+        stderr: "register: bad: unit 1: the name has a text-direction character (U+202E)\n",
       }
   })
 }
