@@ -42,9 +42,16 @@ spec fn PlanEntry.is_read_as(self, plan: Plan) -> Bool {
     and every index, unit in plan.units { @units[index].is_read_as(unit) }
 }
 
+spec fn UnitEntry.has_direction_char(self) -> Bool {
+  any char in @name.char_list() { is_direction_char(char) }
+}
+
 pub fn read(source: Str) -> Plan {
   claim if succeeds { json.decode_strict<PlanEntry>(source).is_read_as(result) }
   claim if succeeds { result.has_distinct_names() }
+  claim if succeeds {
+    every unit in json.decode_strict<PlanEntry>(source).units { not unit.has_direction_char() }
+  }
 
   // A misspelled field is refused, since to skip it could drop a claim.
   entry = json.decode_strict<PlanEntry>(source) catch e { fail malformed(source, e) }
@@ -90,6 +97,11 @@ fn read_name(written: Str, position: Int) -> Text {
   }
 
   name
+}
+
+// These can't be seen, but they change the order in which the text around them is shown.
+fn is_direction_char(char: Char) -> Bool {
+  Int(char) is 0x061C | 0x200E | 0x200F | 0x202A..=0x202E | 0x2066..=0x2069
 }
 
 fn tidy_name(written: Str) -> Text {

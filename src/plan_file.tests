@@ -59,6 +59,35 @@ test "names are tidied, and have to be visible and distinct" {
   expect refusal("Store", `a\u001b[2J`) == "unit 2: the name has a control character"
 }
 
+const direction_codes: List<Text> = [
+  "061C", "200E", "200F", "202A", "202B", "202C", "202D", "202E", "2066", "2067", "2068", "2069",
+]
+
+test "a text-direction character is refused anywhere in a name, before any other complaint" {
+  code = each(direction_codes)
+  escape = "\\u{code}"
+  written = each(escape, escape.lower_ascii(), json.decode<Text>("\"{escape}\""))
+
+  // It stands at the *. The last four names are also blank, taken, unsafe, or have a second one.
+  name = each("*Store", "St*ore", "Store *", "*", "Flat*", `\u001b*`, `*1\u202c`)
+  expect refusal("Store", name.replace("*", written))
+    == "unit 2: the name has a text-direction character (U+{code})"
+}
+
+test "every other invisible character is dropped from a name" {
+  for code in 0..=0x10FFFF {
+    char = Char.of(u32(code)) else continue
+    if unicode.is_default_ignorable(char) and not direction_codes.has(code.hex(4).upper_ascii()) {
+      expect read(sample.replace("Store", "St{char}ore")).units[1].name == "Store"
+    }
+  }
+}
+
+test "Hebrew and Arabic names are accepted" {
+  name = each("דירה 12", "شقة 21")
+  expect read(sample.replace("Store", name)).units[1].name == name
+}
+
 test "a damaged plan is read or refused, and never panics" (position: u16, new_byte: u8?) {
   var bytes = copy sample.bytes
   index = Int(position) % bytes.size
