@@ -10,8 +10,7 @@
   is a double claim, and not a shared wall.
 - **Which neighbors does an amendment affect?** Those that share a face with space that changes
   hands. A unit that only touches some other side of a unit that grows or shrinks isn't listed.
-- **Should misleading names be refused?** Names that only look alike are different units, and a
-  text-direction override is dropped, though it changes how the file reads. REVIEWS.md has examples.
+- **Should names that only look alike be refused?** They're different units. REVIEWS.md has examples.
 
 ## Rules that must always hold
 1. Every cubic centimeter of the building is in exactly one box, and that box names exactly the
@@ -21,6 +20,7 @@
 4. Redrawing the same space with different boxes is never reported as a transfer.
 5. No space changes hands without being listed, and no neighbor of that space is left out.
 6. An outline that can't be read in exactly one way is refused, and never guessed at.
+7. No plan with a text-direction character in a name ever gets a report.
 
 ## Other rules
 - Unassigned space is one pocket where it's joined by faces, and not where it meets only at an edge.
@@ -32,7 +32,9 @@
   begins or settles a dispute. A unit's gains and losses count all that it claims.
 - A unit isn't an affected neighbor of a transfer that names it, but may be one of another transfer.
   Its area is the face that it shares with the transferred space in either version.
-- A name loses extra spaces and the invisible characters that Unicode calls ignorable, and its
+- A name's first text-direction character is reported before any other complaint about that name.
+  But a mistake in the JSON, even half a surrogate pair in a name, is found before any name is read.
+- A name loses extra spaces and the other invisible characters that Unicode calls ignorable, and its
   accents are composed. One plan can't have names that differ only in case, by Unicode's default
   rules. Between versions, any other difference in a name, even of case, makes it a new unit, so its
   space is reported as transferred.

@@ -52,6 +52,9 @@ the heights of its floor and its ceiling. This one has a flat on split levels, a
 - A `kind` is `apartment`, `cellar` or `common`.
 - The parts of one unit, or of the building, may overlap or lie apart. Their space counts once.
 - Each unit has its own name, and `compare` matches units by their names.
+- A name can't have a text-direction character (U+061C, U+200E, U+200F, U+202A to U+202E, or U+2066
+  to U+2069), even as an escape, since one can make "Flat 12" look like "Flat 21". Hebrew and Arabic
+  names without them are accepted.
 
 `check` takes about 8 seconds on a tower of 100,000 flats. Units that overlap heavily cost more,
 since every different set of claimants is listed. A slope can be drawn in steps of 1 cm, as flat
@@ -60,10 +63,10 @@ step of one meets each step of the other, so use steps of about 10 cm there.
 
 ## What's proved, and what's tested
 
-The proofs begin with the outlines and heights that were decoded from a plan's JSON. They end with
-the boxes, names and volumes that a report is written from, and with the exit code. They hold for
-plans of any size, but don't say that a command finishes, or that it never crashes. Reading the file,
-deciding whether two spellings are the same name, and writing the report's text are only tested.
+The proofs begin with the names, outlines and heights that were decoded from a plan's JSON. They end
+with the boxes, names and volumes that a report is written from, and with the exit code. They hold
+for plans of any size, but don't say that a command finishes, or that it never crashes. Reading the
+file, deciding whether two spellings are the same name, and writing a report's text are only tested.
 
 **Outlines**
 - An outline is accepted if and only if its sides are parallel to x or y, it encloses something, and
@@ -72,6 +75,10 @@ deciding whether two spellings are the same name, and writing the report's text 
 - The building and each unit have exactly the space of their parts. "Encloses" is defined by
   counting the sides that pass to the left of a point. That this is the usual inside is proved for a
   clockwise rectangle, and tested for other outlines.
+
+**Names**
+- A plan is never accepted if a unit's name has a text-direction character. The list of those
+  twelve characters is only tested.
 
 **One plan**
 - The building and all claimed space are divided into boxes that don't overlap, and each box has

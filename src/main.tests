@@ -172,6 +172,36 @@ test "every command refuses flats whose numbers read backwards, and prints no re
   })
 }
 
+test "an escaped text-direction character is refused too" with scenarios {
+  with_plans(() => {
+    write_file("marks", two_flats("Flat 12", `Flat \u200f2\u200f1`))
+    expect run_command("check marks") == CommandResult {
+      exit_code: 2,
+      stderr: "register: marks: unit 2: the name has a text-direction character (U+200F)\n",
+    }
+
+    write_file("blank", two_flats(`\u061c\u2067`, "Flat 21"))
+    expect run_command("boxes blank") == CommandResult {
+      exit_code: 2,
+      stderr: "register: blank: unit 1: the name has a text-direction character (U+061C)\n",
+    }
+  })
+}
+
+test "Hebrew and Arabic names are printed, without their invisible characters" with scenarios {
+  with_plans(() => {
+    write_file("plan", two_flats("דירה 12", "شقة 2\u{200B}1"))
+    expect run_command("boxes plan") == CommandResult {
+      stdout: """
+        x (cm)       y (cm)    z (cm)            m³  Claimed by
+        0 to 400     0 to 600  0 to 300   72.000000  "דירה 12"
+        400 to 1000  0 to 600  0 to 300  108.000000  "شقة 21"
+
+        """,
+    }
+  })
+}
+
 test "a building with no units is one pocket" with scenarios {
   with_plans(() => {
     write_file("empty", empty_building)

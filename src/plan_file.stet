@@ -62,6 +62,7 @@ pub fn read(source: Str) -> Plan {
     invariant units.size == index
       and every i, earlier in units { entry.units[i].is_read_as(earlier) }
     invariant every earlier in units { taken.has(unicode.name_key(earlier.name)) }
+    invariant every earlier in entry.units[..index] { not earlier.has_direction_char() }
 
     name = read_name(unit.name, index + 1)
     owner = "unit {json.quote(name)}"
@@ -87,6 +88,12 @@ fn malformed(source: Str, error: json.Error) -> Invalid {
 // Two versions of a plan are matched by name, so differences that nobody can see are removed or
 // refused.
 fn read_name(written: Str, position: Int) -> Text {
+  // This has to come first, since tidying would drop them.
+  if written.char_list().first_where(is_direction_char) is some(char) {
+    code = "U+{Int(char).hex(4).upper_ascii()}"
+    fail Invalid { message: "unit {position}: the name has a text-direction character ({code})" }
+  }
+
   name = tidy_name(written)
   if name.is_empty() {
     fail Invalid { message: "unit {position}: the name is blank" }
