@@ -51,7 +51,10 @@ the heights of its floor and its ceiling. This one has a flat on split levels, a
   go in, around it the other way, and back out along the same line.
 - A `kind` is `apartment`, `cellar` or `common`.
 - The parts of one unit, or of the building, may overlap or lie apart. Their space counts once.
-- Each unit has its own name, and `compare` matches units by their names.
+- A gap between two units is unassigned space, and doesn't make them neighbors. So draw outlines
+  and heights along the middle of walls and slabs.
+- Each unit has its own name, and `compare` matches units by their names. Names that only look
+  alike, such as a Latin "A" and a Cyrillic "А", are different units, and there's no warning.
 - A name can't have a text-direction character (U+061C, U+200E, U+200F, U+202A to U+202E, or U+2066
   to U+2069), even as an escape, since one can make "Flat 12" look like "Flat 21". Hebrew and Arabic
   names without them are accepted.

@@ -22,8 +22,8 @@ layers, such a roof takes a fraction of a second, and the same space should cost
    `[i, i]` to `[6000 - i, 4000 - i]`, with floor 0 and ceiling 300 + i. Nothing overlaps. `check`
    took 60 s to print 21 lines.
 
-### For the owner to decide
-The first four are also open questions in NOTES.md.
+### Questions for the owner, all since answered
+The owner chose to refuse text-direction characters and to accept `300.0`. The rest stay as they are.
 - **Are flats with a wall between them neighbors?** Drawn 10 cm apart, they aren't: the wall is a
   pocket. If plans show inner faces, no shared wall is ever reported. The alternative is a wall
   thickness, below which a gap counts as shared.
