@@ -45,7 +45,8 @@ the heights of its floor and its ceiling. This one has a flat on split levels, a
 }
 ```
 
-- Numbers are whole centimeters, from -10¹² to 10¹².
+- Numbers are whole centimeters, from -10¹² to 10¹². One may have a point and then only zeros, as in
+  `300.0`. Any other fraction is refused, however small, and so is any exponent.
 - An outline lists its corners as `[x, y]`, in either direction, and closes by itself. Each side is
   parallel to x or to y. To leave out a shaft or a courtyard, use several parts, or let the outline
   go in, around it the other way, and back out along the same line.
@@ -66,10 +67,16 @@ step of one meets each step of the other, so use steps of about 10 cm there.
 
 ## What's proved, and what's tested
 
-The proofs begin with the names, outlines and heights that were decoded from a plan's JSON. They end
-with the boxes, names and volumes that a report is written from, and with the exit code. They hold
-for plans of any size, but don't say that a command finishes, or that it never crashes. Reading the
-file, deciding whether two spellings are the same name, and writing a report's text are only tested.
+Apart from the one on numbers, the proofs begin with the names, outlines and heights that were
+decoded from a plan's JSON. They end with the boxes, names and volumes that a report is written
+from, and with the exit code. They hold for plans of any size, but don't say that a command
+finishes, or that it never crashes. Reading the file, deciding whether two spellings are the same
+name, and writing the report's text are only tested.
+
+**Numbers**
+- A number's text is accepted if and only if it's a whole number in range, with no exponent and only
+  zeros after any point. It's then read as exactly that number. Finding that text in the file, and
+  passing its value on to the right field, are only tested.
 
 **Outlines**
 - An outline is accepted if and only if its sides are parallel to x or y, it encloses something, and
@@ -121,6 +128,7 @@ allowed. That covers what isn't proved:
 - the areas of shared walls and floors, and those that affected neighbors share with a transfer
 - which unassigned boxes make one pocket, and which units are next to it
 - that the printed boxes don't depend on how a plan was drawn
+- that writing numbers with a point and zeros changes no report
 - that a valid file is accepted
 
 Decoding the JSON, tidying names and the wording of errors are tested by examples, and speed on a

@@ -202,6 +202,69 @@ test "Hebrew and Arabic names are printed, without their invisible characters" w
   })
 }
 
+test "check reads whole numbers that have a point" with scenarios {
+  with_plans(() => {
+    write_file(
+      "plan",
+      """
+        \{"building": [\{"floor": -250.000, "ceiling": 300.0,
+          "outline": [[0.0, 0.0], [800.0, 0.0], [800.0, 600.0], [0.0, 600.0]]}],
+         "units": [
+          \{"name": "Flat 1", "kind": "apartment", "parts": [\{"floor": 0.0, "ceiling": 300.0,
+            "outline": [[0.0, 0.0], [800.0, 0.0], [800.0, 600.0], [0.0, 600.0]]}]},
+          \{"name": "Cellar 1", "kind": "cellar", "parts": [\{"floor": -250.000, "ceiling": -0.0,
+            "outline": [[0.0, 0.0], [400.0, 0.0], [400.0, 600.0], [0.0, 600.0]]}]}]}
+        """,
+    )
+    expect run_command("check plan") == CommandResult {
+      exit_code: 1,
+      stdout: """
+        Volumes (m³)
+          Singly claimed  204.000000
+          Disputed          0.000000
+          Unassigned       60.000000
+          Building        264.000000
+
+        Units (m³)
+          Unit      Kind       Singly claimed  Disputed   Outside
+          Flat 1    apartment      144.000000  0.000000  0.000000
+          Cellar 1  cellar          60.000000  0.000000  0.000000
+
+        Double claims
+          None
+
+        Unassigned pockets
+          Pocket 1, next to "Cellar 1" and "Flat 1": 60.000000 m³
+            x 400 to 800, y 0 to 600, z -250 to 0
+
+        Claims outside the building
+          None
+
+        Shared walls and floors (m²)
+          Unit      Neighbor    Wall    Floor  Ceiling
+          Flat 1    Cellar 1  0.0000  24.0000   0.0000
+          Cellar 1  Flat 1    0.0000   0.0000  24.0000
+
+        """,
+    }
+  })
+}
+
+test "compare finds no change if the largest numbers gain a point and many zeros" with scenarios {
+  with_plans(() => {
+    parts = `[{"floor": 0, "ceiling": 300, "outline": [[-N,0], [N,0], [N,600], [-N,600]]}]`
+    plan =
+      `{"building": P, "units": [{"name": "Flat 1", "kind": "apartment", "parts": P}]}`.replace(
+        "P",
+        parts,
+      )
+    write_file("before", plan.replace("N", "1000000000000"))
+    write_file("after", plan.replace("N", "1000000000000.000000000000000000000000"))
+    expect run_command("compare before after")
+      == CommandResult { stdout: "No space changes hands.\n" }
+  })
+}
+
 test "a building with no units is one pocket" with scenarios {
   with_plans(() => {
     write_file("empty", empty_building)
@@ -276,5 +339,37 @@ test "a generated plan that's redrawn has the same boxes, and no transfer" (
     expect run_command("boxes redrawn") == run_command("boxes original")
     expect run_command("compare original redrawn")
       == CommandResult { stdout: "No space changes hands.\n" }
+  })
+}
+
+// Gives most of a generated plan's numbers a point and some zeros.
+fn with_points(edit rng: random.Rng, plan: Str) -> Text {
+  var written = "", is_after_digit = false
+  for char in plan.chars {
+    if is_after_digit and char is ',' | ']' and rng.chance(0.8) {
+      written.add("." + "0".repeat(rng.between(1, 30)))
+    }
+
+    written.push_char(char)
+    is_after_digit = char.is_digit()
+  }
+
+  written
+}
+
+test "points and zeros in generated plans change no report" (seed: u64, scale: Scale, care: Care)
+    with scenarios {
+  var rng = random.new(seed)
+  lines = Grid(edit rng, scale)
+  (one, other) = (Drawing(edit rng, care).json(lines), Drawing(edit rng, care).json(lines))
+  commands = ["check one", "boxes one", "compare one other"]
+  with_plans(() => {
+    write_file("one", one)
+    write_file("other", other)
+    reports = commands.map(command => run_command(command))
+
+    write_file("one", with_points(edit rng, one))
+    write_file("other", with_points(edit rng, other))
+    expect commands.map(command => run_command(command)) == reports
   })
 }

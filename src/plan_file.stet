@@ -2,27 +2,35 @@
 import json { Json }
 import scan
 import unicode
+import ./number { Number }
 import ./outline { Corner }
 import ./plan { Kind, Plan, Unit }
-import ./space { Box, Coordinate, Cube, Span, takes_in }
+import ./space { Box, Cube, Span, takes_in }
 
 data PlanEntry is Json { building: Parts, units: List<UnitEntry> }
 data UnitEntry is Json { name: Text, kind: Kind, parts: Parts }
-data Part is Json { floor: Coordinate, ceiling: Coordinate, outline: List<Corner> }
+data Part is Json { floor: Number, ceiling: Number, outline: List<(Number, Number)> }
 type Parts = List<Part> where not it.is_empty(), "needs at least one part"
 
 // The message says where the mistake is, and what it is.
 pub data Invalid { message: Text }
 
+fn Part.corners(self) -> List<Corner> {
+  claim result.size == @outline.size
+  claim every at, written in @outline { result[at] == (written.0.value, written.1.value) }
+
+  @outline.map(((x, y)) => (x.value, y.value))
+}
+
 spec fn Part.is_well_drawn(self) -> Bool {
-  @floor < @ceiling
-    and outline.is_right_angled(@outline)
-    and outline.encloses_something(@outline)
-    and outline.is_unambiguous(@outline)
+  @floor.value < @ceiling.value
+    and outline.is_right_angled(@corners())
+    and outline.encloses_something(@corners())
+    and outline.is_unambiguous(@corners())
 }
 
 spec fn Part.has(self, cube: Cube) -> Bool {
-  @floor <= cube.z < @ceiling and outline.winding(@outline, cube) != 0
+  @floor.value <= cube.z < @ceiling.value and outline.winding(@corners(), cube) != 0
 }
 
 // Each part can be read in just one way, and the boxes take in the same space as the parts.
@@ -124,13 +132,13 @@ fn fill_parts(parts: [Part], owner: Str) -> List<Box> {
   for index, part in parts {
     invariant are_filled(parts[..index], boxes)
 
-    if part.ceiling <= part.floor {
+    if part.ceiling.value <= part.floor.value {
       fail Invalid { message: "{owner}, part {index + 1}: the ceiling isn't above the floor" }
     }
 
-    filled = outline.fill(part.outline, Span {
-      low: part.floor,
-      high: part.ceiling,
+    filled = outline.fill(part.corners(), Span {
+      low: part.floor.value,
+      high: part.ceiling.value,
     }) catch problem {
       fail Invalid { message: "{owner}, part {index + 1}: {problem}" }
     }

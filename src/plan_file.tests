@@ -52,6 +52,13 @@ test "a mistake in the JSON is named with its line" {
   }
 }
 
+test "a tiny fraction or an exponent is named with its line and field" {
+  expect refusal("300", "300.00000000000000001")
+    == `line 1: "building[0].ceiling": must be a whole number`
+  expect refusal("[0,0], [4,0]", "[0,0], [4.0e2,0]")
+    == `line 4: "units[0].parts[0].outline[1][0]": can't have an exponent`
+}
+
 test "names are tidied, and have to be visible and distinct" {
   expect read(sample.replace("Store", ` Ca\u200bfe\u0301\u00a0 2`)).units[1].name == "Café 2"
   expect refusal("Store", " flat") == `unit "flat": an earlier unit has the same name`

@@ -56,6 +56,9 @@ expect_lines 10000 ' 300\.000000  "F[0-9]+"$'
 
 run 0 compare tower.json redrawn.json
 
+sed -E 's/([0-9])([],])/\1.000\2/g' tower.json > points.json
+run 0 compare tower.json points.json
+
 run 1 compare tower.json amended.json
 expect_lines 1 '^  Transfer [0-9]'
 expect_lines 1 '^  Transfer 1, from "F10" to "F0" and "F10": 0\.300000 m'
