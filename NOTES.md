@@ -14,9 +14,15 @@ None.
 7. No plan with a text-direction character in a name ever gets a report.
 8. Nothing is rounded: a number is read exactly, or refused.
 9. Writing a plan's numbers with a point and zeros changes no report.
+10. With `--walls CM`, unassigned space that has room for a cube of CM + 1 is never passed as wall,
+    and walls and pockets add up exactly to the unassigned volume.
+11. No unit that faces another, or a transfer, across a wall is missed or made up.
+12. `--walls` never changes who claims any space, who its neighbors are, or any transfer.
 
 ## Other rules
 - Unassigned space is one pocket where it's joined by faces, and not where it meets only at an edge.
+  With `--walls`, wall is in no pocket and joins none, and a pocket is next to just the units that
+  share a face with it.
 - A claim outside the building is a conflict of its own, and isn't singly claimed, disputed or
   unassigned. If several units claim that space, it's listed once, with all of their names.
 - Units that overlap are neighbors only where one ends and the other begins. The overlap itself is a
@@ -40,3 +46,8 @@ None.
   directions. A repeated corner, or a spike with no width, is accepted and adds nothing.
 - An unknown or repeated field is refused. Only a plan's first mistake is reported.
 - The boxes that are printed depend only on the space, and not on how it was drawn.
+- A cube that makes a pocket lies wholly in the building, so an outer wall of CM or less is wall.
+- Two units that dispute both sides of a wall face each other from both sides, and both areas count.
+- A pair's Thinnest is its shortest crossing in any direction, through a wall or a slab.
+- A wall that a transfer faces across is unassigned in the version that's judged, whatever it is in
+  the other. The unit beyond it has its space in that same version.
