@@ -29,6 +29,15 @@ pub fn divide<L: Key + Copy + Owned>(pieces: [Piece<L>]) -> List<Cell<L>> {
   divide_within(space.everywhere(), Set<L>(), simplified(pieces) else pieces)
 }
 
+// Divides the part of `region` that no piece covers. The labels affect only the speed: they say
+// which pieces are simplified together.
+pub fn uncovered<L: Key + Copy + Owned>(region: Box, pieces: [Piece<L>]) -> List<Box> {
+  alike = (simplified(pieces) else pieces).map(piece => Piece { label: true, box: piece.box })
+  divide_within(region, Set<Bool>(), alike)
+    .filter(cell => not cell.labels.has(true))
+    .map(cell => cell.box)
+}
+
 // Redraws each label's space, so that the work doesn't depend on how it was drawn. Thousands of a
 // label's boxes may overlap, and one label's upright bands would cut another's flat layers into a
 // cell for each pair. To redraw only some labels could bring that about, so it's all or none.

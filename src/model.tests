@@ -25,6 +25,28 @@ pub fn Sketch.gives(self, who: Who, spot: Spot) -> Bool {
   @claims.any(((owner, small)) => owner == who and holds(small.box(), spot))
 }
 
+pub fn Sketch.is_unassigned(self, spot: Spot) -> Bool {
+  @is_inside(spot) and @claimants(spot).is_empty()
+}
+
+// The thicknesses that a sketch has room for.
+pub type Thin = Int where 1 <= it <= 3
+
+// The same claims in a building that takes in every small spot, so that more of them face each
+// other.
+pub fn Sketch.filled_out(self) -> Sketch {
+  var building = List<SmallBox>()
+  for x in [-2, 1] {
+    for y in [-2, 1] {
+      for z in [-2, 1] {
+        building.push(SmallBox { x, y, z, width: 3, depth: 3, height: 3 })
+      }
+    }
+  }
+
+  Sketch { ..self, building }
+}
+
 // In alphabetical order.
 pub fn Sketch.claimants(self, spot: Spot) -> List<Text> {
   Who.all.filter(who => @gives(who, spot)).map(who => "{who.name}")

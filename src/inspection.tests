@@ -1,0 +1,51 @@
+import ./model { Sketch, Thin }
+import ./plan { Unit }
+import ./samples { Spot, box, small_spots, spots_in }
+import ./space { Axis }
+
+fn inspect(building: Box, claimed: List<Box>, thickest: Thickness?) -> Inspection {
+  flat = Unit { name: "a", kind: :apartment, boxes: claimed }
+  Inspection(Register(Plan { building: [building], units: [flat] }), thickest)
+}
+
+test "a gap as thick as the thickest wall is wall, and one that's a centimeter thicker isn't" {
+  (axis, thickest) = (each(Axis.all), each(1, 30, 200))
+  building = box(0, 900, 0, 900, 0, 900)
+  slice = building.with_span(axis, Span { low: 0, high: 300 })
+  gap = building.with_span(axis, Span { low: 300, high: 300 + thickest + each(0, 1) })
+  rest = building.with_span(axis, Span { low: gap.along(axis).high, high: 900 })
+
+  found = inspect(building, [slice, rest], thickest)
+  if gap.along(axis).length() == thickest {
+    expect tidy.redraw(found.walls) == [gap] and found.pockets.is_empty()
+  } else {
+    expect found.pockets == [gap] and found.walls.is_empty()
+  }
+}
+
+test "the open air gives a block no room, even at the ends of the range" {
+  building = each(box(-reach, 61 - reach, 0, 99, 0, 99), box(reach - 61, reach, 0, 99, 0, 99))
+  (low, high) = (building.x.low, building.x.high)
+  flat = each(box(low, low + 30, 0, 99, 0, 99), box(high - 30, high, 0, 99, 0, 99))
+
+  expect inspect(building, [flat], 30).pockets.sum(part => part.volume()) == 31 * 99 * 99
+  expect inspect(building, [flat], 31).pockets.is_empty()
+}
+
+test "walls and pockets are what trying a block at each spot finds" (
+  sketch: Sketch,
+  is_filled_out: Bool,
+  thickest: Thin,
+) {
+  drawn = if is_filled_out { sketch.filled_out() } else { sketch }
+  free = Set.of(small_spots().filter(spot => drawn.is_unassigned(spot)))
+  var roomy = Set<Spot>()
+  for (x, y, z) in free {
+    block = spots_in(box(x, x + thickest + 1, y, y + thickest + 1, z, z + thickest + 1))
+    if block.all(spot => free.has(spot)) { roomy.extend(block) }
+  }
+
+  found = Inspection(Register(drawn.plan()), thickest)
+  expect found.pockets.flat_map(spots_in).sorted() == roomy.keys().sorted()
+  expect found.walls.flat_map(spots_in).sorted() == free.difference(roomy).keys().sorted()
+}
