@@ -1,8 +1,8 @@
 // Divides a building's unassigned space into walls and pockets.
-import ./division { Piece }
+import ./division { Piece, any_covers }
 import ./plan { Plan }
 import ./register { Register }
-import ./space { Box, Cube, Span, reach }
+import ./space { Box, Cube, Span, reach, takes_in }
 import ./tidy
 
 // The thickest wall or slab to expect, in centimeters.
@@ -39,8 +39,17 @@ pub type Inspection {
   pub readonly walls: List<Box>,
   pub readonly pockets: List<Box>,
 }
+  claim every cube: Cube {
+    @walls.count(box => box.has(cube)) == Int(is_wall(@register.plan, @thickest, cube))
+  }
+
+  claim every cube: Cube {
+    @pockets.count(box => box.has(cube)) == Int(is_pocket(@register.plan, @thickest, cube))
+  }
 
 pub fn Inspection.new(take register: Register, thickest: Thickness?) -> Inspection {
+  claim identical(result.register, old register) and result.thickest == thickest
+
   limit = thickest else {
     pockets = register.lots.filter(lot => lot.holding.status() == :unassigned).map(lot => lot.box)
     return Inspection { register, thickest, walls: [], pockets }
@@ -56,28 +65,97 @@ pub fn Inspection.new(take register: Register, thickest: Thickness?) -> Inspecti
 type Obstacle = outdoors | unit(Text) | pocket
 
 fn labeled(boxes: [Box], label: Obstacle) -> List<Piece<Obstacle>> {
+  claim every cube: Cube { any_covers(result, cube) == takes_in(boxes, cube) }
+
   boxes.map(box => Piece { label, box })
 }
 
 // All the space that isn't unassigned.
 fn obstacles_in(plan: Plan) -> List<Piece<Obstacle>> {
+  claim every cube: Cube {
+    plan.has_status(cube, :unassigned)
+      == (space.everywhere().has(cube) and not any_covers(result, cube))
+  }
+
   building = plan.building.map(box => Piece { label: true, box })
-  labeled(division.uncovered(space.everywhere(), building), :outdoors)
-    + plan.units.flat_map(unit => labeled(unit.boxes, :unit(unit.name)))
+  outdoors = division.uncovered(space.everywhere(), building)
+  claimed = plan.units.flat_map(unit => unit.boxes.map(box => Piece {
+    label: Obstacle.unit(unit.name),
+    box,
+  }))
+
+  prove every cube: Cube { any_covers(building, cube) == plan.is_inside(cube) }
+  prove every cube: Cube {
+    takes_in(outdoors, cube) == (space.everywhere().has(cube) and not plan.is_inside(cube))
+  }
+
+  prove every cube: Cube { any_covers(claimed, cube) == plan.is_claimed(cube) } by {
+    prove every unit in plan.units {
+      if takes_in(unit.boxes, cube) { plan.gives(unit.name, cube) }
+    }
+
+    prove any_covers(claimed, cube) == any unit in plan.units { takes_in(unit.boxes, cube) }
+  }
+
+  labeled(outdoors, :outdoors) + claimed
+}
+
+spec fn fits_between(obstacles: [Piece<Obstacle>], corner: Cube, thickest: Int) -> Bool {
+  every cube: Cube {
+    if is_in_block(corner, thickest, cube) {
+      space.everywhere().has(cube) and not any_covers(obstacles, cube)
+    }
+  }
 }
 
 // The space of all the blocks that fit between the obstacles, as boxes that may overlap. A block
 // fits unless its lowest corner is in an obstacle, or up to `thickest` before one.
 fn rooms_between(obstacles: [Piece<Obstacle>], thickest: Thickness) -> List<Box> {
+  claim every cube: Cube {
+    takes_in(result, cube) == any corner: Cube {
+      is_in_block(corner, thickest, cube) and fits_between(obstacles, corner, thickest)
+    }
+  }
+
   span = Span { low: -reach, high: reach - thickest }
   blocked =
     obstacles.map(piece => Piece { ..piece, box: corners_of_blocks_in(piece.box, thickest) })
-  corners = division.uncovered(Box { x: span, y: span, z: span }, blocked)
+  within = Box { x: span, y: span, z: span }
+  corners = division.uncovered(within, blocked)
+  prove every corner: Cube {
+    takes_in(corners, corner) == fits_between(obstacles, corner, thickest)
+  } by {
+    far = Cube { x: corner.x + thickest, y: corner.y + thickest, z: corner.z + thickest }
+    prove is_in_block(corner, thickest, corner) and is_in_block(corner, thickest, far)
+    prove if fits_between(obstacles, corner, thickest) { within.has(corner) }
+    prove if within.has(corner) {
+      any_covers(blocked, corner) == any cube: Cube {
+        is_in_block(corner, thickest, cube) and any_covers(obstacles, cube)
+      }
+    }
+
+    prove takes_in(corners, corner) == (within.has(corner) and not any_covers(blocked, corner))
+  }
+
   corners.map(box => blocks_from(box, thickest))
 }
 
 // The corners of the blocks that reach into a box. No block begins beyond `reach`.
 fn corners_of_blocks_in(box: Box, thickest: Thickness) -> Box {
+  claim every corner: Cube {
+    if space.everywhere().has(corner) {
+      result.has(corner) == any cube: Cube { box.has(cube) and is_in_block(corner, thickest, cube) }
+    }
+  } by {
+    first = Cube {
+      x: max(corner.x, box.x.low),
+      y: max(corner.y, box.y.low),
+      z: max(corner.z, box.z.low),
+    }
+
+    prove if result.has(corner) { box.has(first) and is_in_block(corner, thickest, first) }
+  }
+
   Box {
     x: Span { ..box.x, low: max(box.x.low - thickest, -reach) },
     y: Span { ..box.y, low: max(box.y.low - thickest, -reach) },
@@ -87,6 +165,19 @@ fn corners_of_blocks_in(box: Box, thickest: Thickness) -> Box {
 
 // The space of the blocks whose corners are in a box.
 fn blocks_from(corners: Box, thickest: Thickness) -> Box {
+  claim every cube: Cube {
+    result.has(cube)
+      == any corner: Cube { corners.has(corner) and is_in_block(corner, thickest, cube) }
+  } by {
+    last = Cube {
+      x: min(cube.x, corners.x.high - 1),
+      y: min(cube.y, corners.y.high - 1),
+      z: min(cube.z, corners.z.high - 1),
+    }
+
+    prove if result.has(cube) { corners.has(last) and is_in_block(last, thickest, cube) }
+  }
+
   Box {
     x: Span { ..corners.x, high: corners.x.high + thickest },
     y: Span { ..corners.y, high: corners.y.high + thickest },
