@@ -1,5 +1,6 @@
 // The output of `register check`.
 import unicode
+import ./inspection { Inspection, Thickness }
 import ./neighbors
 import ./plan { Status }
 import ./pockets
@@ -7,16 +8,22 @@ import ./register { Region, Register }
 import ./volumes { Volumes }
 import ./wording { columns, cubic_meters, finding, section }
 
-pub fn write(register: Register, totals: Volumes) -> Text {
+pub fn write(inspection: Inspection, totals: Volumes) -> Text {
+  register = inspection.register
   regions = register.regions()
-  [
-    section("Volumes (m³)", building_table(totals)),
+  var sections: List<Text> = [section("Volumes (m³)", building_table(totals))]
+  if inspection.thickest is some(thickest) {
+    sections.push(section("Unassigned space (m³)", unassigned_table(totals, thickest)))
+  }
+
+  sections += [
     section("Units (m³)", unit_table(register)),
     section("Double claims", claims_with(regions, :disputed)),
-    section("Unassigned pockets", pocket_list(register)),
+    section("Unassigned pockets", pocket_list(inspection)),
     section("Claims outside the building", claims_with(regions, :outside)),
     section("Shared walls and floors (m²)", border_table(register)),
-  ].join("\n")
+  ]
+  sections.join("\n")
 }
 
 fn building_table(totals: Volumes) -> Text {
@@ -25,6 +32,14 @@ fn building_table(totals: Volumes) -> Text {
     ["Disputed", cubic_meters(totals.disputed)],
     ["Unassigned", cubic_meters(totals.unassigned)],
     ["Building", cubic_meters(totals.building)],
+  ]
+  unicode.format_table(rows, [:left, :right])
+}
+
+fn unassigned_table(totals: Volumes, thickest: Thickness) -> Text {
+  rows: List<List<Text>> = [
+    ["Walls up to {thickest} cm", cubic_meters(totals.walls)],
+    ["Pockets", cubic_meters(totals.pockets)],
   ]
   unicode.format_table(rows, [:left, :right])
 }
@@ -52,9 +67,9 @@ fn claims_with(regions: [Region], status: Status) -> Text {
     .join("")
 }
 
-fn pocket_list(register: Register) -> Text {
+fn pocket_list(inspection: Inspection) -> Text {
   var text = ""
-  for index, pocket in pockets.find(register) {
+  for index, pocket in pockets.find(inspection) {
     text.add(finding("Pocket {index + 1}, next to {wording.names(pocket.neighbors)}", pocket.boxes))
   }
 

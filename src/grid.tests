@@ -2,6 +2,7 @@
 // drawn on an uneven grid, so a model that looks at one cell at a time can cover any lengths.
 import random { Rng }
 import ./samples { Spot, box, spots_in }
+import ./space { Box }
 
 const side = 8
 const stories = 4
@@ -39,6 +40,39 @@ fn gap(lines: [Int], index: Int) -> i128 { lines[index + 1] - lines[index] }
 
 pub fn Grid.volume(self, cells: [Cell]) -> i128 {
   cells.sum(((x, y, z)) => gap(@x, x) * gap(@y, y) * gap(@z, z))
+}
+
+// A thickest wall that's as thick as some cell, or a centimeter more or less, if that's allowed.
+pub fn Grid.any_thickness(self, edit rng: Rng) -> Int {
+  lines = pick(edit rng, [@x, @y, @z])
+  near = Int(gap(lines, rng.below(lines.size - 1))) + rng.between(-1, 1)
+  if 1 <= near <= 200 { near } else { rng.between(1, 200) }
+}
+
+// The cells that a cube with edges of this length reaches into, for each place where it's against
+// a line on every axis. Any space that has room for such a cube is filled by those that are.
+pub fn Grid.cubes(self, edge: Int) -> List<Box> {
+  var cubes = List<Box>()
+  for x in stretches(@x, edge) {
+    for y in stretches(@y, edge) {
+      for z in stretches(@z, edge) { cubes.push(box(x.0, x.1, y.0, y.1, z.0, z.1)) }
+    }
+  }
+
+  cubes
+}
+
+// From each line, the fewest cells that have this length, going up and going down.
+fn stretches(lines: [Int], length: Int) -> Set<(Int, Int)> {
+  var found = Set<(Int, Int)>()
+  for at, line in lines {
+    if lines.find_where(other => other >= line + length) is some(end) { found.add((at, end)) }
+    if lines.find_last_where(other => other <= line - length) is some(start) {
+      found.add((start, at))
+    }
+  }
+
+  found
 }
 
 // The wall, the floor and the ceiling that one cell shares with the next.
@@ -101,9 +135,10 @@ fn parts_json(parts: [Part], grid: Grid) -> Text {
   "[{written.join(", ")}]"
 }
 
-// A `sound` plan has no conflicts, a `flawed` one differs from such a plan by one cell, and in a
-// `careless` one the units are anywhere.
-pub type Care = sound | flawed | careless
+// A `sound` plan has no conflicts, a `flawed` one differs from such a plan by one cell, a `spaced`
+// one has a building that fills the grid around its units, and in a `careless` one they're
+// anywhere.
+pub type Care = sound | flawed | spaced | careless
 
 pub fn Drawing.new(edit rng: Rng, care: Care) -> Drawing {
   var units = List.filled_by(rng.between(2, 30), index => any_unit(edit rng, "U{index}"))
@@ -111,7 +146,12 @@ pub fn Drawing.new(edit rng: Rng, care: Care) -> Drawing {
     return Drawing { building: List.filled_by(6, _ => any_part(edit rng)), units }
   }
 
-  building = units.flat_map(unit => unit.parts)
+  building = if care == :spaced {
+    in_strips(edit rng, Set.of(all_cells()))
+  } else {
+    units.flat_map(unit => unit.parts)
+  }
+
   var taken = Set<Cell>()
   for edit unit in units {
     cells = cells_of(unit.parts)

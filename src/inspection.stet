@@ -32,6 +32,15 @@ pub spec fn is_wall(plan: Plan, thickest: Thickness?, cube: Cube) -> Bool {
   plan.has_status(cube, :unassigned) and not is_pocket(plan, thickest, cube)
 }
 
+// If no walls are expected, this is the same as `Plan.is_sound`.
+pub spec fn is_sound_but_for_walls(plan: Plan, thickest: Thickness?) -> Bool {
+  every cube: Cube {
+    not plan.has_status(cube, :disputed)
+      and not plan.has_status(cube, :outside)
+      and not is_pocket(plan, thickest, cube)
+  }
+}
+
 // If `thickest` is none, no walls are expected, and all unassigned space is in `pockets`.
 pub type Inspection {
   pub readonly register: Register,

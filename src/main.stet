@@ -5,6 +5,7 @@ import ./amendment { Amendment, is_only_redrawn }
 import ./boxes_report
 import ./check_report
 import ./compare_report
+import ./inspection { Inspection, Thickness, is_sound_but_for_walls }
 import ./plan { Plan }
 import ./plan_file
 import ./register { Register }
@@ -12,12 +13,17 @@ import ./volumes
 
 // Checks who claims each part of a building. Plans are JSON files, in centimeters.
 type Command =
-  | check(plan: cli.File)  // report volumes, conflicts, and shared walls and floors
-  | boxes(plan: cli.File)  // list the building's boxes, and who claims each
+  | check(plan: cli.File, Options)  // report volumes, conflicts, and shared walls and floors
+  | boxes(plan: cli.File)           // list the building's boxes, and who claims each
   // list transfers, and the neighbors that they affect
   | compare(before: cli.File, after: cli.File)
 
+data Options {
+  walls: Thickness?,  // the thickest wall or slab to expect between inner faces, from 1 to 200
+}
+
 Command is cli.Cli
+Options is cli.Cli { walls as "--walls CM" }
 
 table Exit    | code: u8 {
   all_clear   | 0
@@ -31,8 +37,9 @@ data Refused { message: Text }
 
 data Report { text: Text, exit: Exit }
 
-spec fn Report.is_verdict_on(self, plan: Plan) -> Bool {
-  @exit.code == if plan.is_sound() { 0 } else { 1 }
+spec fn Report.is_verdict_on(self, plan: Plan, walls: Thickness?) -> Bool {
+  passes = if walls is none { plan.is_sound() } else { is_sound_but_for_walls(plan, walls) }
+  @exit.code == if passes { 0 } else { 1 }
 }
 
 spec fn Report.is_verdict_on_change(self, before: Plan, after: Plan) -> Bool {
@@ -50,12 +57,12 @@ fn read_plan(file: cli.File) -> Plan {
   plan_file.read(source) catch e { fail Refused { message: "{file.text()}: {e.message}" } }
 }
 
-fn check(register: Register) -> Report {
-  claim result.is_verdict_on(register.plan)
+fn check(inspection: Inspection) -> Report {
+  claim result.is_verdict_on(inspection.register.plan, inspection.thickest)
 
-  totals = volumes.of_building(register)
+  totals = volumes.of_building(inspection)
   Report {
-    text: check_report.write(register, totals),
+    text: check_report.write(inspection, totals),
     exit: if totals.has_conflict() { :findings } else { :all_clear },
   }
 }
@@ -71,8 +78,10 @@ fn compare(amendment: Amendment) -> Report {
 }
 
 fn run(command: Command) -> Report {
-  claim if succeeds and command is :check(file) {
-    any read_plan(from) returned plan { identical(from, file) and result.is_verdict_on(plan) }
+  claim if succeeds and command is :check(file, options) {
+    any read_plan(from) returned plan {
+      identical(from, file) and result.is_verdict_on(plan, options.walls)
+    }
   }
 
   claim if succeeds and command is :compare(old_file, new_file) {
@@ -86,7 +95,7 @@ fn run(command: Command) -> Report {
   }
 
   match command {
-    :check(file) => check(Register(read_plan(file)))
+    :check(file, options) => check(Inspection(Register(read_plan(file)), options.walls))
     :boxes(file) => Report { text: boxes_report.write(Register(read_plan(file))), exit: :all_clear }
     :compare(before, after) => compare(Amendment(read_plan(before), read_plan(after)))
   }

@@ -373,3 +373,29 @@ test "points and zeros in generated plans change no report" (seed: u64, scale: S
     expect commands.map(command => run_command(command)) == reports
   })
 }
+
+test "a thickness that isn't a whole number from 1 to 200 ends the command with 2" with scenarios {
+  with_plans(() => {
+    refused =
+      run_command("check --walls {each("0", "201", "-30", "30.5", "thin", "9".repeat(30))} draft")
+    expect refused.exit_code == 2 and refused.stdout.is_empty()
+    expect refused.stderr.starts_with("register: --walls")
+    expect run_command("check --walls {each(1, 200)} amended").exit_code == 0
+  })
+}
+
+test "check --walls prints what a generated plan says of each cell" (
+  seed: u64,
+  scale: Scale,
+  care: Care,
+) with scenarios {
+  var rng = random.new(seed)
+  lines = Grid(edit rng, scale)
+  drawing = Drawing(edit rng, care)
+  thickest = lines.any_thickness(edit rng)
+  with_plans(() => {
+    write_file("plan", drawing.json(lines))
+    checked = run_command("check --walls {thickest} plan")
+    printed.expect_check(checked.stdout, checked.exit_code, lines, drawing, thickest)
+  })
+}

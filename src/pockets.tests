@@ -1,12 +1,24 @@
 import ./model { Sketch }
 import ./plan { Plan, Unit }
+import ./register { Register }
 import ./samples { Spot, around, box, flood, small_spots, spots_in }
 
 test "gaps that meet only at an edge are two pockets" {
   flat = Unit { name: "a", kind: :apartment, boxes: [box(0, 1, 1, 2, 0, 3), box(1, 2, 0, 1, 0, 3)] }
-  expect find(Register(Plan { building: [box(0, 2, 0, 2, 0, 3)], units: [flat] })) == [
+  register = Register(Plan { building: [box(0, 2, 0, 2, 0, 3)], units: [flat] })
+  expect find(Inspection(register, none)) == [
     Pocket { boxes: [box(0, 1, 0, 1, 0, 3)], neighbors: ["a"] },
     Pocket { boxes: [box(1, 2, 1, 2, 0, 3)], neighbors: ["a"] },
+  ]
+}
+
+test "pockets that only a wall links are separate, and aren't next to the units along it" {
+  flats = [("a", box(4, 6, 1, 4, 0, 3)), ("b", box(6, 7, 1, 4, 0, 3)), ("c", box(7, 9, 1, 4, 0, 3))]
+  units = flats.map(((name, only)) => Unit { name, kind: :apartment, boxes: [only] })
+  register = Register(Plan { building: [box(0, 13, 0, 4, 0, 3)], units })
+  expect find(Inspection(register, 1)) == [
+    Pocket { boxes: [box(0, 4, 0, 4, 0, 3)], neighbors: ["a"] },
+    Pocket { boxes: [box(9, 13, 0, 4, 0, 3)], neighbors: ["c"] },
   ]
 }
 
@@ -22,7 +34,7 @@ test "pockets are what a flood fills" (sketch: Sketch) {
     expected.push((spots, Set.of(names).keys().sorted()))
   }
 
-  found = find(Register(sketch.plan()))
+  found = find(Inspection(Register(sketch.plan()), none))
   expect found.map(pocket => (pocket.boxes.flat_map(spots_in).sorted(), pocket.neighbors))
     == expected
 }

@@ -109,6 +109,19 @@ fn cells_that_are(survey: Survey, wanted: State) -> List<Cell> {
   all_cells().filter(cell => state(survey, cell) == wanted)
 }
 
+// The unassigned cells that no cube of a centimeter more than the thickest wall reaches into.
+fn wall_cells(grid: Grid, survey: Survey, thickest: Int?) -> Set<Cell> {
+  limit = thickest else return Set()
+  free = Set.of(cells_that_are(survey, :unassigned))
+  var roomy = Set<Cell>()
+  for cube in grid.cubes(limit + 1) {
+    cells = spots_in(cube)
+    if cells.all(cell => free.has(cell)) { roomy.extend(cells) }
+  }
+
+  free.difference(roomy)
+}
+
 fn holder(survey: Survey, cell: Cell) -> Text {
   quoted(survey.claimants(cell))
     + if survey.building.has(cell) { "" } else { " (outside the building)" }
@@ -129,9 +142,18 @@ pub fn expect_boxes(report: Str, grid: Grid, survey: Survey) {
       .map(cell => (cell, holder(survey, cell)))
 }
 
-pub fn expect_check(report: Str, exit_code: Int, grid: Grid, drawing: Drawing) {
+pub fn expect_check(
+  report: Str,
+  exit_code: Int,
+  grid: Grid,
+  drawing: Drawing,
+  thickest: Int? = none,
+) {
   survey = drawing.survey()
-  is_sound = all_cells().all(cell => state(survey, cell) is :singly_claimed | :open_air)
+  walls = wall_cells(grid, survey, thickest)
+  free = Set.of(cells_that_are(survey, :unassigned)).difference(walls)
+  is_sound =
+    all_cells().all(cell => state(survey, cell) is :singly_claimed | :open_air or walls.has(cell))
   expect exit_code == if is_sound { 0 } else { 1 }
 
   bodies = Map.of_pairs(sections(report))
@@ -148,8 +170,14 @@ pub fn expect_check(report: Str, exit_code: Int, grid: Grid, drawing: Drawing) {
     )
   }
 
-  expect_findings(bodies["Unassigned pockets"], grid, pockets(survey))
+  expect_findings(bodies["Unassigned pockets"], grid, pockets(survey, free))
   expect rows(bodies["Shared walls and floors (m²)"]) == border_rows(grid, drawing, survey)
+
+  limit = thickest else return
+  expect rows(bodies["Unassigned space (m³)"]) == [
+    ["Walls up to {limit} cm", cubic_meters(grid.volume(walls.keys()))],
+    ["Pockets", cubic_meters(grid.volume(free.keys()))],
+  ]
 }
 
 fn volume_rows(grid: Grid, survey: Survey) -> List<Row> {
@@ -172,8 +200,7 @@ fn unit_rows(grid: Grid, drawing: Drawing, survey: Survey) -> List<Row> {
   with_header(["Unit", "Kind", "Singly claimed", "Disputed", "Outside"], body)
 }
 
-fn pockets(survey: Survey) -> List<Finding> {
-  free = Set.of(cells_that_are(survey, :unassigned))
+fn pockets(survey: Survey, free: Set<Cell>) -> List<Finding> {
   var found = List<Finding>()
   for start in free {
     if found.any(((_, cells)) => cells.has(start)) { continue }

@@ -1,34 +1,41 @@
 // Adds up a register's space, for the building and for each unit.
+import ./inspection { Inspection, is_pocket, is_sound_but_for_walls, is_wall }
 import ./measure { cubes_where }
 import ./plan { Plan, Status }
 import ./register { Lot, Register }
 import ./space { Cube }
 
-// In cubic centimeters.
+// In cubic centimeters. The unassigned space is made up of the walls and the pockets.
 pub data Volumes {
   singly_claimed: i128,
   disputed: i128,
   unassigned: i128,
+  walls: i128,
+  pockets: i128,
   outside: i128,
   building: i128,
 }
 
-pub fn Volumes.has_conflict(self) -> Bool { @disputed > 0 or @unassigned > 0 or @outside > 0 }
+pub fn Volumes.has_conflict(self) -> Bool { @disputed > 0 or @pockets > 0 or @outside > 0 }
 
 pub spec fn cubes_with(plan: Plan, status: Status) -> Int {
   cubes_where(cube => plan.has_status(cube, status))
 }
 
-pub fn of_building(register: Register) -> Volumes {
-  spec plan = register.plan
+pub fn of_building(inspection: Inspection) -> Volumes {
+  spec plan = inspection.register.plan
   claim result.singly_claimed + result.disputed + result.unassigned == result.building
   claim result.building == cubes_where(cube => plan.is_inside(cube))
   claim result.singly_claimed == cubes_with(plan, :singly_claimed)
   claim result.disputed == cubes_with(plan, :disputed)
   claim result.unassigned == cubes_with(plan, :unassigned)
   claim result.outside == cubes_with(plan, :outside)
-  claim result.has_conflict() == not plan.is_sound()
+  claim result.walls + result.pockets == result.unassigned
+  claim result.walls == cubes_where(cube => is_wall(plan, inspection.thickest, cube))
+  claim result.pockets == cubes_where(cube => is_pocket(plan, inspection.thickest, cube))
+  claim result.has_conflict() == not is_sound_but_for_walls(plan, inspection.thickest)
 
+  register = inspection.register
   proof measure.selection_adds_up(
     register.lots,
     lot => lot.box,
@@ -40,6 +47,8 @@ pub fn of_building(register: Register) -> Volumes {
     singly_claimed: with_status(register, :singly_claimed),
     disputed: with_status(register, :disputed),
     unassigned: with_status(register, :unassigned),
+    walls: inspection.walls.sum(box => box.volume()),
+    pockets: inspection.pockets.sum(box => box.volume()),
     outside: with_status(register, :outside),
     building: register.lots.filter(lot => lot.holding.is_inside).sum(lot => lot.box.volume()),
   }

@@ -1,3 +1,4 @@
+import ./inspection { Thickness }
 import ./model { Sketch }
 import ./plan { Unit }
 import ./samples { Spot, small_spots }
@@ -15,10 +16,12 @@ fn status_at(sketch: Sketch, spot: Spot) -> Status? {
 test "volumes are counts of spots" (sketch: Sketch) {
   register = Register(sketch.plan())
   statuses = small_spots().filter_map(spot => status_at(sketch, spot))
-  expect of_building(register) == Volumes {
+  expect of_building(Inspection(register, none)) == Volumes {
     singly_claimed: statuses.count(status => status == :singly_claimed),
     disputed: statuses.count(status => status == :disputed),
     unassigned: statuses.count(status => status == :unassigned),
+    walls: 0,
+    pockets: statuses.count(status => status == :unassigned),
     outside: statuses.count(status => status == :outside),
     building: small_spots().count(spot => sketch.is_inside(spot)),
   }
@@ -33,8 +36,11 @@ test "volumes are counts of spots" (sketch: Sketch) {
 }
 
 test "one cubic centimeter isn't lost in the largest building" {
+  thickest: Thickness? = each(none, 200)
   speck = Unit { name: "speck", kind: :cellar, boxes: [samples.box_at((0, 0, 0))] }
-  volumes = of_building(Register(Plan { building: [space.everywhere()], units: [speck] }))
+  register = Register(Plan { building: [space.everywhere()], units: [speck] })
+  volumes = of_building(Inspection(register, thickest))
   expect volumes.singly_claimed == 1
   expect "{volumes.unassigned}" == "7" + "9".repeat(36)
+  expect volumes.pockets == volumes.unassigned and volumes.walls == 0
 }
