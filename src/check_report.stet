@@ -10,7 +10,7 @@ import ./wording { columns, cubic_meters, finding, section }
 
 pub fn write(inspection: Inspection, totals: Volumes) -> Text {
   register = inspection.register
-  regions = register.regions()
+  regions = register.claimed_regions()
   var sections: List<Text> = [section("Volumes (m³)", building_table(totals))]
   if inspection.thickest is some(thickest) {
     sections.push(section("Unassigned space (m³)", unassigned_table(totals, thickest)))

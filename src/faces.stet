@@ -76,7 +76,7 @@ pub proof fn step_is_a_contact(
   claim any contact in contacts { contact.joins(one, other) }
 }
 
-fn contacts_along(boxes: [Box], axis: Axis) -> List<Contact> {
+pub fn contacts_along(boxes: [Box], axis: Axis) -> List<Contact> {
   claim every contact in result { contact.is_between(boxes) }
   claim every lower, below in boxes {
     every upper, above in boxes {

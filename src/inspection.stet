@@ -1,7 +1,7 @@
 // Divides a building's unassigned space into walls and pockets.
 import ./division { Piece, any_covers }
-import ./plan { Plan }
-import ./register { Register }
+import ./plan { Holding, Plan }
+import ./register { Region, Register }
 import ./space { Box, Cube, Span, reach, takes_in }
 import ./tidy
 
@@ -68,6 +68,38 @@ pub fn Inspection.new(take register: Register, thickest: Thickness?) -> Inspecti
   pockets = tidy.redraw(rooms_between(obstacles, limit))
   walls = division.uncovered(space.everywhere(), obstacles + labeled(pockets, :pocket))
   Inspection { register, thickest, walls, pockets }
+}
+
+// The regions' boxes don't depend on how the plan was drawn.
+pub fn Inspection.regions(self) -> List<Region> {
+  spec plan = @register.plan
+
+  // Whatever is in the building or is claimed is in exactly one box, and nothing else is in any.
+  claim every cube: Cube {
+    result.sum(region => region.boxes.count(box => box.has(cube)))
+      == Int(plan.is_inside(cube) or plan.is_claimed(cube))
+  }
+
+  // A region has some space, names exactly the units that claim it, and says whether it's wall.
+  claim every region in result { not region.boxes.is_empty() }
+  claim every region in result {
+    every cube: Cube {
+      if takes_in(region.boxes, cube) {
+        region.holding.describes(plan, cube) and region.is_wall == is_wall(plan, @thickest, cube)
+      }
+    }
+  }
+
+  @register.claimed_regions()
+    + unassigned_region(@walls, is_wall: true)
+    + unassigned_region(@pockets, is_wall: false)
+}
+
+// There's none if there are no boxes.
+fn unassigned_region(boxes: [Box], is_wall: Bool) -> List<Region> {
+  if boxes.is_empty() { return [] }
+  nobody = Holding { is_inside: true, claimants: Set() }
+  [Region { holding: nobody, boxes: tidy.redraw(boxes), is_wall }]
 }
 
 // What there is in place of a wall.

@@ -14,7 +14,7 @@ import ./volumes
 // Checks who claims each part of a building. Plans are JSON files, in centimeters.
 type Command =
   | check(plan: cli.File, Options)  // report volumes, conflicts, and shared walls and floors
-  | boxes(plan: cli.File)           // list the building's boxes, and who claims each
+  | boxes(plan: cli.File, Options)  // list the building's boxes, and who claims each
   // list transfers, and the neighbors that they affect
   | compare(before: cli.File, after: cli.File)
 
@@ -57,6 +57,10 @@ fn read_plan(file: cli.File) -> Plan {
   plan_file.read(source) catch e { fail Refused { message: "{file.text()}: {e.message}" } }
 }
 
+fn inspect(file: cli.File, options: Options) -> Inspection {
+  Inspection(Register(read_plan(file)), options.walls)
+}
+
 fn check(inspection: Inspection) -> Report {
   claim result.is_verdict_on(inspection.register.plan, inspection.thickest)
 
@@ -95,8 +99,11 @@ fn run(command: Command) -> Report {
   }
 
   match command {
-    :check(file, options) => check(Inspection(Register(read_plan(file)), options.walls))
-    :boxes(file) => Report { text: boxes_report.write(Register(read_plan(file))), exit: :all_clear }
+    :check(file, options) => check(inspect(file, options))
+    :boxes(file, options) => Report {
+      text: boxes_report.write(inspect(file, options)),
+      exit: :all_clear,
+    }
     :compare(before, after) => compare(Amendment(read_plan(before), read_plan(after)))
   }
 }

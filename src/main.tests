@@ -3,6 +3,8 @@ import random
 import server/scenarios { CommandResult, run_command, start_command, write_file }
 import ./grid { Care, Drawing, Edit, Grid, Scale }
 import ./printed
+import ./samples { box }
+import ./space { Box }
 
 const draft: Str = embed "../examples/draft.json"
 const amended: Str = embed "../examples/amended.json"
@@ -376,15 +378,64 @@ test "points and zeros in generated plans change no report" (seed: u64, scale: S
 
 test "a thickness that isn't a whole number from 1 to 200 ends the command with 2" with scenarios {
   with_plans(() => {
-    refused =
-      run_command("check --walls {each("0", "201", "-30", "30.5", "thin", "9".repeat(30))} draft")
-    expect refused.exit_code == 2 and refused.stdout.is_empty()
-    expect refused.stderr.starts_with("register: --walls")
-    expect run_command("check --walls {each(1, 200)} amended").exit_code == 0
+    command = each("check amended", "boxes amended")
+    for value in ["0", "201", "-30", "30.5", "thin", "99999999999999999999"] {
+      refused = run_command("{command} --walls {value}")
+      expect refused.exit_code == 2 and refused.stdout.is_empty()
+      expect refused.stderr.starts_with("register: --walls")
+    }
+
+    for value in [1, 200] {
+      expect run_command("{command} --walls {value}").exit_code == 0
+    }
   })
 }
 
-test "check --walls prints what a generated plan says of each cell" (
+fn parts_json(boxes: [Box]) -> Text {
+  parts = boxes.map((Box { x, y, z }) => {
+    corners = [(x.low, y.low), (x.high, y.low), (x.high, y.high), (x.low, y.high)]
+    outline = corners.map(corner => "[{corner.0}, {corner.1}]").join(", ")
+    "\{\"floor\": {z.low}, \"ceiling\": {z.high}, \"outline\": [{outline}]}"
+  })
+
+  "[{parts.join(", ")}]"
+}
+
+fn unit_json(name: Str, boxes: [Box], kind: Str = "apartment") -> Text {
+  "\{\"name\": \"{name}\", \"kind\": \"{kind}\", \"parts\": {parts_json(boxes)}}"
+}
+
+fn plan_json(building: [Box], units: [Text]) -> Text {
+  "\{\"building\": {parts_json(building)}, \"units\": [{units.join(", ")}]}"
+}
+
+test "boxes labels walls, and doesn't join them with a pocket" with scenarios {
+  with_plans(() => {
+    write_file(
+      "plan",
+      plan_json(
+        [box(0, 1000, 0, 500, 0, 300)],
+        [
+          unit_json("A", [box(0, 400, 0, 500, 0, 300)]),
+          unit_json("B", [box(420, 900, 0, 500, 0, 280)]),
+        ],
+      ),
+    )
+    expect run_command("boxes --walls 30 plan") == CommandResult {
+      stdout: """
+        x (cm)       y (cm)    z (cm)             m³  Claimed by
+        0 to 400     0 to 500  0 to 300    60.000000  "A"
+        400 to 420   0 to 500  0 to 280     2.800000  nobody (wall)
+        420 to 900   0 to 500  0 to 280    67.200000  "B"
+        900 to 1000  0 to 500  0 to 300    15.000000  nobody
+        400 to 900   0 to 500  280 to 300   5.000000  nobody (wall)
+
+        """,
+    }
+  })
+}
+
+test "with --walls, check and boxes print what a generated plan says of each cell" (
   seed: u64,
   scale: Scale,
   care: Care,
@@ -393,9 +444,17 @@ test "check --walls prints what a generated plan says of each cell" (
   lines = Grid(edit rng, scale)
   drawing = Drawing(edit rng, care)
   thickest = lines.any_thickness(edit rng)
+  redrawn = drawing.redrawn(edit rng)
   with_plans(() => {
     write_file("plan", drawing.json(lines))
     checked = run_command("check --walls {thickest} plan")
     printed.expect_check(checked.stdout, checked.exit_code, lines, drawing, thickest)
+
+    divided = run_command("boxes --walls {thickest} plan")
+    expect divided.exit_code == 0
+    printed.expect_boxes(divided.stdout, lines, drawing.survey(), thickest)
+
+    write_file("redrawn", redrawn.json(lines))
+    expect run_command("boxes --walls {thickest} redrawn") == divided
   })
 }

@@ -1,7 +1,7 @@
 // A slow, obvious model of SPEC.md, which looks at one cubic centimeter at a time.
 import ./neighbors { Border }
 import ./plan { Holding, Plan, Unit }
-import ./samples { SmallBox, Spot, holds }
+import ./samples { SmallBox, Spot, around, holds }
 
 pub type Who = a | b | c | d
 
@@ -27,6 +27,20 @@ pub fn Sketch.gives(self, who: Who, spot: Spot) -> Bool {
 
 pub fn Sketch.is_unassigned(self, spot: Spot) -> Bool {
   @is_inside(spot) and @claimants(spot).is_empty()
+}
+
+// Where a line from a claimed spot crosses a wall, its first spot in that wall and the one beyond.
+pub fn Sketch.across_walls(self, spot: Spot, thickest: Int) -> List<(Spot, Spot)> {
+  if @claimants(spot).is_empty() { return [] }
+  around(spot).filter_map(first => {
+    var at = first, crossed = 0
+    while @is_unassigned(at) {
+      at = (at.0 + first.0 - spot.0, at.1 + first.1 - spot.1, at.2 + first.2 - spot.2)
+      crossed += 1
+    }
+
+    if 1 <= crossed <= thickest and not @claimants(at).is_empty() { (first, at) } else { none }
+  })
 }
 
 // The thicknesses that a sketch has room for.

@@ -18,7 +18,7 @@ pub fn find(inspection: Inspection) -> List<Pocket> {
   }
 
   free = inspection.pockets[..]
-  claimed = inspection.register.lots.filter(lot => lot.holding.status() != :unassigned)
+  claimed = inspection.register.claimed_lots()
   var joined = UnionFind.new(), touching = List.filled(free.size, List<Text>())
   for contact in faces.contacts(free + claimed.map(lot => lot.box)) {
     for (own, beyond) in [(contact.lower, contact.upper), (contact.upper, contact.lower)] {

@@ -127,7 +127,8 @@ fn holder(survey: Survey, cell: Cell) -> Text {
     + if survey.building.has(cell) { "" } else { " (outside the building)" }
 }
 
-pub fn expect_boxes(report: Str, grid: Grid, survey: Survey) {
+pub fn expect_boxes(report: Str, grid: Grid, survey: Survey, thickest: Int? = none) {
+  walls = wall_cells(grid, survey, thickest)
   var listed = List<(Cell, Text)>()
   for row in rows(report)[1..] {
     cells = cells_in(row[..3].join(" "), grid)
@@ -139,7 +140,7 @@ pub fn expect_boxes(report: Str, grid: Grid, survey: Survey) {
     == all_cells()
       .sorted()
       .filter(cell => state(survey, cell) != :open_air)
-      .map(cell => (cell, holder(survey, cell)))
+      .map(cell => (cell, holder(survey, cell) + if walls.has(cell) { " (wall)" } else { "" }))
 }
 
 pub fn expect_check(

@@ -46,19 +46,22 @@ pub fn Register.new(take plan: Plan) -> Register {
   Register { plan, lots: all_lots.filter(lot => not lot.holding.is_open_air()) }
 }
 
-// All the space that has one holding.
-pub data Region { holding: Holding, boxes: List<Box> }
+pub fn Register.claimed_lots(self) -> List<Lot> {
+  @lots.filter(lot => not lot.holding.claimants.is_empty())
+}
+
+// All the space that has one holding. Unassigned space makes two regions, if some of it is wall.
+pub data Region { holding: Holding, boxes: List<Box>, is_wall: Bool = false }
 
 // The regions and their boxes are lowest first, and don't depend on how the plan was drawn.
-pub fn Register.regions(self) -> List<Region> {
-  // Whatever is in the building or is claimed is in exactly one box, and nothing else is in any.
+pub fn Register.claimed_regions(self) -> List<Region> {
+  // Whatever is claimed is in exactly one box, and nothing else is in any.
   claim every cube: Cube {
-    result.sum(region => region.boxes.count(box => box.has(cube)))
-      == Int(@plan.is_inside(cube) or @plan.is_claimed(cube))
+    result.sum(region => region.boxes.count(box => box.has(cube))) == Int(@plan.is_claimed(cube))
   }
 
   // A region has some space, and names exactly the units that claim it.
-  claim every region in result { not region.boxes.is_empty() }
+  claim every region in result { not region.boxes.is_empty() and not region.is_wall }
   claim every region in result {
     every cube: Cube {
       if takes_in(region.boxes, cube) { region.holding.describes(@plan, cube) }
@@ -66,6 +69,6 @@ pub fn Register.regions(self) -> List<Region> {
   }
 
   tidy
-    .gather(@lots, lot => lot.box, lot => lot.holding.key())
+    .gather(@claimed_lots(), lot => lot.box, lot => lot.holding.key())
     .map(group => Region { holding: group.sample.holding, boxes: group.boxes })
 }

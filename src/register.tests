@@ -1,5 +1,5 @@
 import ./model { Sketch }
-import ./samples { holds, small_spots, spots_in }
+import ./samples { holds, small_spots }
 
 test "each spot is in one lot, which names its claimants" (sketch: Sketch) {
   register = Register(sketch.plan())
@@ -12,15 +12,4 @@ test "each spot is in one lot, which names its claimants" (sketch: Sketch) {
       expect found.is_empty()
     }
   }
-}
-
-test "each spot is in one box of one region" (sketch: Sketch) {
-  regions = Register(sketch.plan()).regions()
-  listed =
-    regions.flat_map(region => region.boxes.flat_map(spots_in).map(spot => (spot, region.holding)))
-  expect listed.sorted_by(((spot, _)) => spot)
-    == small_spots()
-      .sorted()
-      .filter(spot => sketch.is_inside(spot) or sketch.claimants(spot).size > 0)
-      .map(spot => (spot, sketch.holding(spot)))
 }

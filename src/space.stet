@@ -32,6 +32,11 @@ pub fn Span.overlaps(self, other: Span) -> Bool { @low < other.high and other.lo
 
 pub fn Span.encloses(self, other: Span) -> Bool { @low <= other.low and other.high <= @high }
 
+fn Span.shared_with(self, other: Span) -> Span? {
+  if not @overlaps(other) { return none }
+  Span { low: max(@low, other.low), high: min(@high, other.high) }
+}
+
 // Returns true if a cut at `at` would leave something on both sides.
 pub fn Span.straddles(self, at: Int) -> Bool { @low < at < @high }
 
@@ -79,6 +84,16 @@ pub fn Box.overlaps(self, other: Box) -> Bool {
 
 pub fn Box.encloses(self, other: Box) -> Bool {
   @x.encloses(other.x) and @y.encloses(other.y) and @z.encloses(other.z)
+}
+
+// The part of the box that the lines through `other`, along an axis, also go through.
+pub fn Box.in_line_with(self, other: Box, axis: Axis) -> Box? {
+  lines = other.with_span(axis, @along(axis))
+  Box {
+    x: try @x.shared_with(lines.x),
+    y: try @y.shared_with(lines.y),
+    z: try @z.shared_with(lines.z),
+  }
 }
 
 // Cuts the box in two, and returns the lower half first.
