@@ -115,7 +115,8 @@ fn add_side(edit found: Affected, parcels: [Parcel], contact: Contact, moved: Si
     }
 
     edit borders = found.get_or_insert(change.key(), Map())
-    borders.get_or_insert(name, Border {}).add(contact, is_from_lower: beside == contact.lower)
+    borders.get_or_insert(name, Border {})
+      .add(contact.axis, contact.area, is_from_lower: beside == contact.lower)
   }
 }
 

@@ -1,5 +1,6 @@
 // The output of `register check`.
 import unicode
+import ./facing
 import ./inspection { Inspection, Thickness }
 import ./neighbors
 import ./plan { Status }
@@ -23,6 +24,12 @@ pub fn write(inspection: Inspection, totals: Volumes) -> Text {
     section("Claims outside the building", claims_with(regions, :outside)),
     section("Shared walls and floors (m²)", border_table(register)),
   ]
+  if inspection.thickest is some(thickest) {
+    sections.push(
+      section("Facing across walls up to {thickest} cm (m²)", facing_table(register, thickest))
+    )
+  }
+
   sections.join("\n")
 }
 
@@ -76,15 +83,32 @@ fn pocket_list(inspection: Inspection) -> Text {
   text
 }
 
-// Both the units and their neighbors are in the plan's order.
 fn border_table(register: Register) -> Text {
+  rows = rows_by_pair(register, neighbors.borders(register), wording.areas)
+  header: List<Text> = ["Unit", "Neighbor", "Wall", "Floor", "Ceiling"]
+  columns(header, rows, [:left, :left, :right, :right, :right])
+}
+
+fn facing_table(register: Register, thickest: Thickness) -> Text {
+  rows = rows_by_pair(
+    register,
+    facing.between_units(register, thickest),
+    found => wording.areas(found.border) + ["{found.thinnest}"],
+  )
+  header: List<Text> = ["Unit", "Faces", "Wall", "Floor", "Ceiling", "Thinnest (cm)"]
+  columns(header, rows, [:left, :left, :right, :right, :right, :right])
+}
+
+// Both the first units and the second are in the plan's order.
+fn rows_by_pair<T: Copy + Owned>(
+  register: Register,
+  by_pair: Map<(Text, Text), T>,
+  fields: fn(T) -> List<Text>,
+) -> List<List<Text>> {
   var order = Map<Text, Size>()
   for index, unit in register.plan.units { order[unit.name] = index }
 
-  rows = neighbors.borders(register)
-    .entry_list()
+  by_pair.entry_list()
     .sorted_by(entry => (order[entry.key.0], order[entry.key.1]))
-    .map(entry => [entry.key.0, entry.key.1] + wording.areas(entry.value))
-  header: List<Text> = ["Unit", "Neighbor", "Wall", "Floor", "Ceiling"]
-  columns(header, rows, [:left, :left, :right, :right, :right])
+    .map(entry => [entry.key.0, entry.key.1] + fields(entry.value))
 }

@@ -75,6 +75,13 @@ fn stretches(lines: [Int], length: Int) -> Set<(Int, Int)> {
   found
 }
 
+// The centimeters between two cells that are in a straight line.
+pub fn Grid.distance(self, one: Cell, other: Cell) -> Int {
+  (low, high) = (min(one, other), max(one, other))
+  if low.0 != high.0 { return @x[high.0] - @x[low.0 + 1] }
+  if low.1 != high.1 { @y[high.1] - @y[low.1 + 1] } else { @z[high.2] - @z[low.2 + 1] }
+}
+
 // The wall, the floor and the ceiling that one cell shares with the next.
 pub fn Grid.face(self, own: Cell, beyond: Cell) -> [i128; 3] {
   (width, depth, height) = (gap(@x, own.0), gap(@y, own.1), gap(@z, own.2))

@@ -7,15 +7,9 @@ import ./space { Axis, Cube }
 // What a unit shares with something else, in square centimeters, as seen from that unit.
 pub data Border { wall: i128 = 0, floor: i128 = 0, ceiling: i128 = 0 }
 
-// Adds a contact whose lower box is the unit's if `is_from_lower`, and whose upper box is if not.
-pub fn Border.add(edit self, contact: Contact, is_from_lower: Bool) {
-  if contact.axis != :z {
-    @wall += contact.area
-  } else if is_from_lower {
-    @ceiling += contact.area
-  } else {
-    @floor += contact.area
-  }
+// Adds an area that the unit is on the lower side of if `is_from_lower`, and on the upper if not.
+pub fn Border.add(edit self, axis: Axis, area: i128, is_from_lower: Bool) {
+  if axis != :z { @wall += area } else if is_from_lower { @ceiling += area } else { @floor += area }
 }
 
 // There's a square centimeter of face at which `lower` ends and `upper` begins.
@@ -59,8 +53,10 @@ pub fn borders(register: Register) -> Map<(Text, Text), Border> {
       invariant every i in 0..at { is_recorded(found, register, contacts[i]) }
       invariant every i in 0..seen { found.has(pairs[i]) and found.has((pairs[i].1, pairs[i].0)) }
 
-      found.get_or_insert((lower, upper), Border {}).add(contact, is_from_lower: true)
-      found.get_or_insert((upper, lower), Border {}).add(contact, is_from_lower: false)
+      found.get_or_insert((lower, upper), Border {})
+        .add(contact.axis, contact.area, is_from_lower: true)
+      found.get_or_insert((upper, lower), Border {})
+        .add(contact.axis, contact.area, is_from_lower: false)
     }
   }
 

@@ -179,6 +179,8 @@ pub fn expect_check(
     ["Walls up to {limit} cm", cubic_meters(grid.volume(walls.keys()))],
     ["Pockets", cubic_meters(grid.volume(free.keys()))],
   ]
+  expect rows(bodies["Facing across walls up to {limit} cm (m²)"])
+    == facing_rows(grid, drawing, survey, limit)
 }
 
 fn volume_rows(grid: Grid, survey: Survey) -> List<Row> {
@@ -232,6 +234,41 @@ fn border_rows(grid: Grid, drawing: Drawing, survey: Survey) -> List<Row> {
   }
 
   with_header(["Unit", "Neighbor", "Wall", "Floor", "Ceiling"], area_rows(areas, names, names))
+}
+
+// The cell where a line that goes from `cell` into `first` comes out of a wall, if it does.
+fn across_wall(grid: Grid, survey: Survey, cell: Cell, first: Cell, thickest: Int) -> Cell? {
+  var at = first
+  while state(survey, at) == :unassigned {
+    at = (at.0 + first.0 - cell.0, at.1 + first.1 - cell.1, at.2 + first.2 - cell.2)
+  }
+
+  if state(survey, at) != :open_air and 1 <= grid.distance(cell, at) <= thickest {
+    at
+  } else {
+    none
+  }
+}
+
+fn facing_rows(grid: Grid, drawing: Drawing, survey: Survey, thickest: Int) -> List<Row> {
+  names = drawing.units.map(unit => unit.name)
+  var areas: Areas = Map(), lengths = Map<(Text, Text), List<Int>>()
+  for cell, here in survey.claims {
+    for first in around(cell) {
+      beyond = across_wall(grid, survey, cell, first, thickest) else continue
+      for unit in here {
+        for other in survey.claimants(beyond).filter(name => name != unit) {
+          add_face(edit areas, (place(names, unit), place(names, other)), grid.face(cell, beyond))
+          lengths.get_or_insert((unit, other), []).push(grid.distance(cell, beyond))
+        }
+      }
+    }
+  }
+
+  with_header(
+    ["Unit", "Faces", "Wall", "Floor", "Ceiling", "Thinnest (cm)"],
+    area_rows(areas, names, names).map(row => row + ["{lengths[(row[0], row[1])].sorted()[0]}"]),
+  )
 }
 
 pub fn expect_comparison(report: Str, exit_code: Int, grid: Grid, before: Drawing, after: Drawing) {
