@@ -2,14 +2,24 @@
 import ./division { Piece, covers }
 import ./measure
 import ./plan { Holding, Kind, Label, Plan }
+import ./register { Lot }
 import ./space { Box, Cube, takes_in }
 import ./tidy
+
+pub type Version = before | after
 
 // What two versions say of the same space.
 pub data Change { before: Holding, after: Holding }
 
 pub spec fn Change.describes(self, before: Plan, after: Plan, cube: Cube) -> Bool {
   @before.describes(before, cube) and @after.describes(after, cube)
+}
+
+pub fn Change.holding(self, version: Version) -> read Holding {
+  match version {
+    :before => @before
+    :after => @after
+  }
 }
 
 pub fn Change.is_transfer(self) -> Bool { @before.claimants != @after.claimants }
@@ -67,8 +77,6 @@ pub type Amendment {
     }
   }
 
-type Version = before | after
-
 pub fn Amendment.new(take before: Plan, take after: Plan) -> Amendment {
   claim identical(result.before, old before) and identical(result.after, old after)
 
@@ -112,6 +120,11 @@ fn holding_in(labels: Set<(Version, Label)>, version: Version) -> Holding {
   }
 
   Holding.of(own)
+}
+
+// What one version says of each parcel, even if it's open air.
+pub fn Amendment.lots(self, version: Version) -> List<Lot> {
+  @parcels.map(parcel => Lot { box: parcel.box, holding: parcel.change.holding(version) })
 }
 
 fn Amendment.transferred_parcels(self) -> List<Parcel> {

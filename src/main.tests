@@ -10,6 +10,8 @@ const draft: Str = embed "../examples/draft.json"
 const amended: Str = embed "../examples/amended.json"
 const draft_boxes: Str = embed "../examples/draft.boxes.txt"
 const draft_check: Str = embed "../examples/draft.check.txt"
+const inner_faces: Str = embed "../examples/inner_faces.json"
+const inner_faces_check: Str = embed "../examples/inner_faces.check.txt"
 const comparison: Str = embed "../examples/compare.txt"
 
 const empty_building =
@@ -407,6 +409,196 @@ fn unit_json(name: Str, boxes: [Box], kind: Str = "apartment") -> Text {
 
 fn plan_json(building: [Box], units: [Text]) -> Text {
   "\{\"building\": {parts_json(building)}, \"units\": [{units.join(", ")}]}"
+}
+
+const shell = box(0, 1080, 0, 660, 0, 600)
+
+// Two stories of two flats, drawn to their inner faces. The lower story's wall begins at `wall`.
+fn four_flats(wall: Int) -> List<Text> {
+  [
+    unit_json("Flat 1", [box(30, wall, 30, 630, 30, 280)]),
+    unit_json("Flat 2", [box(wall + 20, 1050, 30, 630, 30, 280)]),
+    unit_json("Flat 3", [box(30, 430, 30, 630, 305, 570)]),
+    unit_json("Flat 4", [box(450, 1050, 30, 630, 305, 570)]),
+  ]
+}
+
+test "check --walls passes flats that are drawn to their inner faces" with scenarios {
+  with_plans(() => {
+    write_file("plan", plan_json([shell], four_flats(430)))
+    expect run_command("check plan").exit_code == 1
+    expect run_command("check --walls 30 plan") == CommandResult {
+      stdout: """
+        Volumes (m³)
+          Singly claimed  309.000000
+          Disputed          0.000000
+          Unassigned      118.680000
+          Building        427.680000
+
+        Unassigned space (m³)
+          Walls up to 30 cm  118.680000
+          Pockets              0.000000
+
+        Units (m³)
+          Unit    Kind       Singly claimed  Disputed   Outside
+          Flat 1  apartment       60.000000  0.000000  0.000000
+          Flat 2  apartment       90.000000  0.000000  0.000000
+          Flat 3  apartment       63.600000  0.000000  0.000000
+          Flat 4  apartment       95.400000  0.000000  0.000000
+
+        Double claims
+          None
+
+        Unassigned pockets
+          None
+
+        Claims outside the building
+          None
+
+        Shared walls and floors (m²)
+          None
+
+        Facing across walls up to 30 cm (m²)
+          Unit    Faces      Wall    Floor  Ceiling  Thinnest (cm)
+          Flat 1  Flat 2  15.0000   0.0000   0.0000             20
+          Flat 1  Flat 3   0.0000   0.0000  24.0000             25
+          Flat 2  Flat 1  15.0000   0.0000   0.0000             20
+          Flat 2  Flat 4   0.0000   0.0000  36.0000             25
+          Flat 3  Flat 1   0.0000  24.0000   0.0000             25
+          Flat 3  Flat 4  15.9000   0.0000   0.0000             20
+          Flat 4  Flat 2   0.0000  36.0000   0.0000             25
+          Flat 4  Flat 3  15.9000   0.0000   0.0000             20
+
+        """,
+    }
+  })
+}
+
+test "check --walls finds a forgotten cupboard, with the walls around it" with scenarios {
+  with_plans(() => {
+    write_file("plan", inner_faces)
+    expect run_command("check --walls 30 plan")
+      == CommandResult { exit_code: 1, stdout: inner_faces_check }
+  })
+}
+
+test "with --walls 30, gaps of 1 and 30 cm are wall, and one of 31 cm is a pocket" with scenarios {
+  with_plans(() => {
+    flats = [("A", 0), ("B", 330), ("C", 661), ("D", 962)].map(((name, left)) => unit_json(name, [
+      box(left, left + 300, 0, 500, 0, 300),
+    ]))
+    write_file("plan", plan_json([box(0, 1262, 0, 500, 0, 300)], flats))
+    expect run_command("check --walls 30 plan") == CommandResult {
+      exit_code: 1,
+      stdout: """
+        Volumes (m³)
+          Singly claimed  180.000000
+          Disputed          0.000000
+          Unassigned        9.300000
+          Building        189.300000
+
+        Unassigned space (m³)
+          Walls up to 30 cm  4.650000
+          Pockets            4.650000
+
+        Units (m³)
+          Unit  Kind       Singly claimed  Disputed   Outside
+          A     apartment       45.000000  0.000000  0.000000
+          B     apartment       45.000000  0.000000  0.000000
+          C     apartment       45.000000  0.000000  0.000000
+          D     apartment       45.000000  0.000000  0.000000
+
+        Double claims
+          None
+
+        Unassigned pockets
+          Pocket 1, next to "B" and "C": 4.650000 m³
+            x 630 to 661, y 0 to 500, z 0 to 300
+
+        Claims outside the building
+          None
+
+        Shared walls and floors (m²)
+          None
+
+        Facing across walls up to 30 cm (m²)
+          Unit  Faces     Wall   Floor  Ceiling  Thinnest (cm)
+          A     B      15.0000  0.0000   0.0000             30
+          B     A      15.0000  0.0000   0.0000             30
+          C     D      15.0000  0.0000   0.0000              1
+          D     C      15.0000  0.0000   0.0000              1
+
+        """,
+    }
+  })
+}
+
+test "a unit faces each claimant beyond a wall, but not itself, or across air or another unit"
+    with scenarios {
+  with_plans(() => {
+    units = [
+      unit_json("A", [
+        box(0, 200, 0, 500, 0, 300),
+        box(210, 400, 0, 500, 0, 300),
+        box(0, 400, 500, 600, 0, 100),
+      ]),
+      unit_json("B", [box(420, 800, 0, 500, 0, 300), box(420, 800, 500, 600, 0, 100)]),
+      unit_json("C", [box(420, 500, 0, 100, 0, 300)], "cellar"),
+      unit_json("D", [box(800, 810, 0, 500, 0, 300)], "common"),
+      unit_json("E", [box(810, 1000, 0, 500, 0, 300)]),
+    ]
+    write_file("plan", plan_json([box(0, 1000, 0, 500, 0, 300)], units))
+    expect run_command("check --walls 30 plan") == CommandResult {
+      exit_code: 1,
+      stdout: """
+        Volumes (m³)
+          Singly claimed  143.100000
+          Disputed          2.400000
+          Unassigned        4.500000
+          Building        150.000000
+
+        Unassigned space (m³)
+          Walls up to 30 cm  4.500000
+          Pockets            0.000000
+
+        Units (m³)
+          Unit  Kind       Singly claimed  Disputed   Outside
+          A     apartment       58.500000  0.000000  4.000000
+          B     apartment       54.600000  2.400000  3.800000
+          C     cellar           0.000000  2.400000  0.000000
+          D     common           1.500000  0.000000  0.000000
+          E     apartment       28.500000  0.000000  0.000000
+
+        Double claims
+          "B" and "C": 2.400000 m³
+            x 420 to 500, y 0 to 100, z 0 to 300
+
+        Unassigned pockets
+          None
+
+        Claims outside the building
+          "A": 4.000000 m³
+            x 0 to 400, y 500 to 600, z 0 to 100
+          "B": 3.800000 m³
+            x 420 to 800, y 500 to 600, z 0 to 100
+
+        Shared walls and floors (m²)
+          Unit  Neighbor     Wall   Floor  Ceiling
+          B     D         15.0000  0.0000   0.0000
+          D     B         15.0000  0.0000   0.0000
+          D     E         15.0000  0.0000   0.0000
+          E     D         15.0000  0.0000   0.0000
+
+        Facing across walls up to 30 cm (m²)
+          Unit  Faces     Wall   Floor  Ceiling  Thinnest (cm)
+          A     B      15.0000  0.0000   0.0000             20
+          A     C       3.0000  0.0000   0.0000             20
+          B     A      15.0000  0.0000   0.0000             20
+          C     A       3.0000  0.0000   0.0000             20
+
+        """,
+    }
+  })
 }
 
 test "boxes labels walls, and doesn't join them with a pocket" with scenarios {

@@ -31,6 +31,9 @@ expect_exit 0 "$PROGRAM" check "$examples/amended.json"
 expect_exit 1 "$PROGRAM" compare "$examples/draft.json" "$examples/amended.json"
 diff "$examples/compare.txt" out
 
+expect_exit 1 "$PROGRAM" check --walls 30 "$examples/inner_faces.json"
+diff "$examples/inner_faces.check.txt" out
+
 # A report that couldn't be written mustn't pass for a clean one.
 if [ -w /dev/full ]; then
   expect_exit 3 sh -c '"$0" check "$1" > /dev/full' "$PROGRAM" "$examples/amended.json"
