@@ -1,10 +1,12 @@
 // The output of `register compare`.
-import ./affected
+import ./affected { Affected }
+import ./affected_across
 import ./amendment { Amendment, Difference, KindChange, is_only_redrawn }
+import ./inspection { Thickness }
 import ./wording { columns, cubic_meters, finding, holder, section }
 
 // Returns none if the two versions differ only in how they're drawn.
-pub fn write(amendment: Amendment) -> Text? {
+pub fn write(amendment: Amendment, walls: Thickness?) -> Text? {
   proved require amendment.before.has_distinct_names()
   claim (result is none) == is_only_redrawn(amendment.before, amendment.after)
   claim if result is some(text) { text.starts_with("Transfers") }
@@ -19,8 +21,21 @@ pub fn write(amendment: Amendment) -> Text? {
   var sections: List<Text> = [
     section("Transfers", transfer_list(transfers)),
     section("Units that gain or lose space (m³)", balance_table(amendment)),
-    section("Affected neighbors (m²)", neighbor_table(amendment, transfers)),
+    section(
+      "Affected neighbors (m²)",
+      affected_table("Neighbor", amendment, transfers, affected.find(amendment)),
+    ),
   ]
+  if walls is some(thickest) {
+    across = affected_across.find(amendment, thickest)
+    sections.push(
+      section(
+        "Affected across walls up to {thickest} cm (m²)",
+        affected_table("Unit", amendment, transfers, across),
+      )
+    )
+  }
+
   if not building_changes.is_empty() {
     sections.push(
       section("Changes to the building alone", building_changes.map(building_line).join(""))
@@ -65,8 +80,12 @@ fn balance_table(amendment: Amendment) -> Text {
   columns(header, rows, [:left, :right, :right, :right, :right])
 }
 
-fn neighbor_table(amendment: Amendment, transfers: [Difference]) -> Text {
-  by_change = affected.find(amendment)
+fn affected_table(
+  first_column: Str,
+  amendment: Amendment,
+  transfers: [Difference],
+  by_change: Affected,
+) -> Text {
   var rows_by_unit = Map.of(amendment.unit_names(), name => (name, List<List<Text>>()))
   for index, transfer in transfers {
     borders = by_change.get(transfer.change.key()) else continue
@@ -75,7 +94,7 @@ fn neighbor_table(amendment: Amendment, transfers: [Difference]) -> Text {
     }
   }
 
-  header: List<Text> = ["Neighbor", "Transfer", "Wall", "Floor", "Ceiling"]
+  header: List<Text> = [first_column, "Transfer", "Wall", "Floor", "Ceiling"]
   columns(header, rows_by_unit.values().flat_map(rows => rows), [
     :left,
     :right,

@@ -16,7 +16,7 @@ type Command =
   | check(plan: cli.File, Options)  // report volumes, conflicts, and shared walls and floors
   | boxes(plan: cli.File, Options)  // list the building's boxes, and who claims each
   // list transfers, and the neighbors that they affect
-  | compare(before: cli.File, after: cli.File)
+  | compare(before: cli.File, after: cli.File, Options)
 
 data Options {
   walls: Thickness?,  // the thickest wall or slab to expect between inner faces, from 1 to 200
@@ -71,11 +71,11 @@ fn check(inspection: Inspection) -> Report {
   }
 }
 
-fn compare(amendment: Amendment) -> Report {
+fn compare(amendment: Amendment, walls: Thickness?) -> Report {
   proved require amendment.before.has_distinct_names()
   claim result.is_verdict_on_change(amendment.before, amendment.after)
 
-  text = compare_report.write(amendment)
+  text = compare_report.write(amendment, walls)
     else return Report { text: "No space changes hands.\n", exit: :all_clear }
 
   Report { text, exit: :findings }
@@ -88,7 +88,7 @@ fn run(command: Command) -> Report {
     }
   }
 
-  claim if succeeds and command is :compare(old_file, new_file) {
+  claim if succeeds and command is :compare(old_file, new_file, _) {
     any read_plan(one) returned was {
       any read_plan(other) returned now {
         identical(one, old_file)
@@ -104,7 +104,8 @@ fn run(command: Command) -> Report {
       text: boxes_report.write(inspect(file, options)),
       exit: :all_clear,
     }
-    :compare(before, after) => compare(Amendment(read_plan(before), read_plan(after)))
+    :compare(before, after, options) =>
+      compare(Amendment(read_plan(before), read_plan(after)), options.walls)
   }
 }
 

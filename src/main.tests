@@ -380,7 +380,7 @@ test "points and zeros in generated plans change no report" (seed: u64, scale: S
 
 test "a thickness that isn't a whole number from 1 to 200 ends the command with 2" with scenarios {
   with_plans(() => {
-    command = each("check amended", "boxes amended")
+    command = each("check amended", "boxes amended", "compare amended amended")
     for value in ["0", "201", "-30", "30.5", "thin", "99999999999999999999"] {
       refused = run_command("{command} --walls {value}")
       expect refused.exit_code == 2 and refused.stdout.is_empty()
@@ -627,6 +627,70 @@ test "boxes labels walls, and doesn't join them with a pocket" with scenarios {
   })
 }
 
+test "compare --walls finds the flat above a wall that moves" with scenarios {
+  with_plans(() => {
+    write_file("before", plan_json([shell], four_flats(430)))
+    write_file("after", plan_json([shell], four_flats(530)))
+    expect run_command("compare --walls 30 before after") == CommandResult {
+      exit_code: 1,
+      stdout: """
+        Transfers
+          Transfer 1, from nobody to "Flat 1": 3.000000 m³
+            x 430 to 450, y 30 to 630, z 30 to 280
+          Transfer 2, from "Flat 2" to "Flat 1": 12.000000 m³
+            x 450 to 530, y 30 to 630, z 30 to 280
+          Transfer 3, from "Flat 2" to nobody: 3.000000 m³
+            x 530 to 550, y 30 to 630, z 30 to 280
+
+        Units that gain or lose space (m³)
+          Unit       Before     Gained       Lost      After
+          Flat 1  60.000000  15.000000   0.000000  75.000000
+          Flat 2  90.000000   0.000000  15.000000  75.000000
+
+        Affected neighbors (m²)
+          Neighbor  Transfer     Wall   Floor  Ceiling
+          Flat 1           3  15.0000  0.0000   0.0000
+          Flat 2           1  15.0000  0.0000   0.0000
+
+        Affected across walls up to 30 cm (m²)
+          Unit    Transfer    Wall   Floor  Ceiling
+          Flat 4         2  0.0000  4.8000   0.0000
+          Flat 4         3  0.0000  1.2000   0.0000
+
+        """,
+    }
+  })
+}
+
+test "compare --walls finds no change in a plan that's only redrawn" with scenarios {
+  with_plans(() => {
+    var flats = four_flats(430)
+    write_file("before", plan_json([shell], flats))
+
+    flats[0] = unit_json("Flat 1", [box(30, 45, 30, 630, 30, 280), box(40, 430, 30, 630, 30, 280)])
+    halves = [box(0, 440, 0, 660, 0, 600), box(440, 1080, 0, 660, 0, 600)]
+    write_file("after", plan_json(halves, flats))
+    expect run_command("compare --walls 30 before after")
+      == CommandResult { stdout: "No space changes hands.\n" }
+  })
+}
+
+test "the units affected across walls come before a change of kind, even if there are none"
+    with scenarios {
+  with_plans(() => {
+    write_file("sold", amended.replace("common", "apartment"))
+    expect run_command("compare --walls 12 amended sold").stdout.contains("""
+      Affected neighbors (m²)
+        None
+
+      Affected across walls up to 12 cm (m²)
+        None
+
+      Changes of kind
+      """)
+  })
+}
+
 test "with --walls, check and boxes print what a generated plan says of each cell" (
   seed: u64,
   scale: Scale,
@@ -648,5 +712,44 @@ test "with --walls, check and boxes print what a generated plan says of each cel
 
     write_file("redrawn", redrawn.json(lines))
     expect run_command("boxes --walls {thickest} redrawn") == divided
+  })
+}
+
+test "compare --walls prints what generated edits do to each cell" (
+  seed: u64,
+  scale: Scale,
+  care: Care,
+  edits: Edits,
+) with scenarios {
+  var rng = random.new(seed)
+  lines = Grid(edit rng, scale)
+  before = Drawing(edit rng, care)
+  var after = before.redrawn(edit rng)
+  for change in edits { after.amend(edit rng, change) }
+  thickest = lines.any_thickness(edit rng)
+  with_plans(() => {
+    write_file("before", before.json(lines))
+    write_file("after", after.json(lines))
+    compared = run_command("compare --walls {thickest} before after")
+    printed.expect_comparison(compared.stdout, compared.exit_code, lines, before, after, thickest)
+  })
+}
+
+test "--walls changes no claim, neighbor or transfer in generated plans" (
+  seed: u64,
+  scale: Scale,
+  care: Care,
+) with scenarios {
+  var rng = random.new(seed)
+  lines = Grid(edit rng, scale)
+  (one, other) = (Drawing(edit rng, care).json(lines), Drawing(edit rng, care).json(lines))
+  thickest = lines.any_thickness(edit rng)
+  with_plans(() => {
+    write_file("one", one)
+    write_file("other", other)
+    for command in ["check one", "compare one other"] {
+      expect printed.apart_from_walls(run_command("{command} --walls {thickest}").stdout)
+        == printed.apart_from_walls(run_command(command).stdout)
+    }
   })
 }

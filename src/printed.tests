@@ -271,7 +271,14 @@ fn facing_rows(grid: Grid, drawing: Drawing, survey: Survey, thickest: Int) -> L
   )
 }
 
-pub fn expect_comparison(report: Str, exit_code: Int, grid: Grid, before: Drawing, after: Drawing) {
+pub fn expect_comparison(
+  report: Str,
+  exit_code: Int,
+  grid: Grid,
+  before: Drawing,
+  after: Drawing,
+  thickest: Int? = none,
+) {
   (was, now) = (before.survey(), after.survey())
   moved = all_cells().filter(cell => was.claimants(cell) != now.claimants(cell))
   rebuilt = all_cells()
@@ -295,6 +302,10 @@ pub fn expect_comparison(report: Str, exit_code: Int, grid: Grid, before: Drawin
   names = Set.of((before.units + after.units).map(unit => unit.name)).keys()
   expect rows(bodies["Units that gain or lose space (m³)"]) == balance_rows(grid, names, was, now)
   expect rows(bodies["Affected neighbors (m²)"]) == affected_rows(grid, names, transfers, was, now)
+  if thickest is some(limit) {
+    expect rows(bodies["Affected across walls up to {limit} cm (m²)"])
+      == across_rows(grid, names, transfers, [was, now], limit)
+  }
 
   expect (bodies.get("Changes of kind") else "") == kinds
   expect bodies.has("Changes to the building alone") == not rebuilt.is_empty()
@@ -356,5 +367,42 @@ fn affected_rows(
   with_header(
     ["Neighbor", "Transfer", "Wall", "Floor", "Ceiling"],
     area_rows(areas, names, numbers),
+  )
+}
+
+fn across_rows(
+  grid: Grid,
+  names: [Text],
+  transfers: [Finding],
+  versions: [Survey],
+  thickest: Int,
+) -> List<Row> {
+  var areas: Areas = Map()
+  for index, (_, cells) in transfers {
+    for cell in cells {
+      parties = Set.of(versions.flat_map(survey => survey.claimants(cell)))
+      for first in around(cell) {
+        var faced = Set<Text>()
+        for survey in versions {
+          if survey.claimants(cell).is_empty() { continue }
+          beyond = across_wall(grid, survey, cell, first, thickest) else continue
+          faced.extend(survey.claimants(beyond))
+        }
+
+        for name in faced.difference(parties) {
+          add_face(edit areas, (place(names, name), index), grid.face(first, cell))
+        }
+      }
+    }
+  }
+
+  numbers = List.filled_by(transfers.size, index => "{index + 1}")
+  with_header(["Unit", "Transfer", "Wall", "Floor", "Ceiling"], area_rows(areas, names, numbers))
+}
+
+// The sections that --walls may not change, and that it doesn't add.
+pub fn apart_from_walls(report: Str) -> List<(Text, Text)> {
+  sections(report).filter(
+    ((heading, _)) => not heading.starts_with("Unassigned") and not heading.contains("across walls")
   )
 }
