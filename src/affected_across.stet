@@ -30,7 +30,7 @@ pub fn find(amendment: Amendment, thickest: Thickness) -> Affected {
 }
 
 fn patches_in(amendment: Amendment, version: Version, thickest: Thickness) -> List<Patch> {
-  crossings.find(amendment.lots(version), thickest).flat_map(
+  crossings.find(amendment.lots(version), proof_only(amendment.plan(version)), thickest).flat_map(
     crossing => patches_at(amendment, version, crossing, is_unit_lower: true)
       + patches_at(amendment, version, crossing, is_unit_lower: false)
   )

@@ -2,7 +2,7 @@
 import ./division { Piece, covers }
 import ./measure
 import ./plan { Holding, Kind, Label, Plan }
-import ./register { Lot }
+import ./register { Lot, divide_up }
 import ./space { Box, Cube, takes_in }
 import ./tidy
 
@@ -122,8 +122,17 @@ fn holding_in(labels: Set<(Version, Label)>, version: Version) -> Holding {
   Holding.of(own)
 }
 
+pub spec fn Amendment.plan(self, version: Version) -> Plan {
+  match version {
+    :before => @before
+    :after => @after
+  }
+}
+
 // What one version says of each parcel, even if it's open air.
 pub fn Amendment.lots(self, version: Version) -> List<Lot> {
+  claim divide_up(result, @plan(version))
+
   @parcels.map(parcel => Lot { box: parcel.box, holding: parcel.change.holding(version) })
 }
 

@@ -17,7 +17,7 @@ test "the crossings have each line through a wall once" (
 
   lots = Register(drawn.plan()).lots
   var lines = List<(Spot, Spot)>()
-  for Crossing { lower, upper, axis, gap } in find(lots, thickest) {
+  for Crossing { lower, upper, axis, gap } in find(lots, proof_only(drawn.plan()), thickest) {
     span = gap.along(axis)
     starts = spots_in(gap.with_span(axis, Span { low: span.low - 1, high: span.low }))
     ends = spots_in(gap.with_span(axis, Span { low: span.high, high: span.high + 1 }))

@@ -77,7 +77,10 @@ pub proof fn step_is_a_contact(
 }
 
 pub fn contacts_along(boxes: [Box], axis: Axis) -> List<Contact> {
-  claim every contact in result { contact.is_between(boxes) }
+  claim every contact in result {
+    contact.is_between(boxes) and abut(boxes[contact.lower], boxes[contact.upper], axis)
+  }
+
   claim every lower, below in boxes {
     every upper, above in boxes {
       if abut(below, above, axis) { lists(result, lower, upper, axis) }

@@ -10,7 +10,7 @@ pub data Facing { border: Border, thinnest: Int }
 // The keys are a unit and one that it faces, so each pair is there both ways round.
 pub fn between_units(register: Register, thickest: Thickness) -> Map<(Text, Text), Facing> {
   var found = Map<(Text, Text), Facing>()
-  for crossing in crossings.find(register.lots, thickest) {
+  for crossing in crossings.find(register.lots, proof_only(register.plan), thickest) {
     for (lower, upper) in units_across(register, crossing) {
       add_side(edit found, (lower, upper), crossing, is_from_lower: true)
       add_side(edit found, (upper, lower), crossing, is_from_lower: false)

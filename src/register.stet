@@ -8,6 +8,18 @@ import ./tidy
 // A box that has the same holding throughout.
 pub data Lot { box: Box, holding: Holding }
 
+// The lots leave out nothing but open air, don't overlap, and say what the plan does.
+pub spec fn divide_up(lots: [Lot], plan: Plan) -> Bool {
+  (every cube: Cube {
+    Int(plan.is_inside(cube) or plan.is_claimed(cube)) <= lots.count(lot => lot.box.has(cube)) <= 1
+  })
+    and every lot in lots {
+      every cube: Cube {
+        if lot.box.has(cube) { lot.holding.describes(plan, cube) }
+      }
+    }
+}
+
 pub type Register { pub readonly plan: Plan, pub readonly lots: List<Lot> }
   // Whatever is in the building or is claimed is in exactly one lot, and nothing else is in any.
   claim every cube: Cube {

@@ -14,10 +14,37 @@ pub data Box { x: Span, y: Span, z: Span }
 // One cubic centimeter, named by its lowest corner. Claims describe space as a set of these.
 pub spec data Cube { x: Int, y: Int, z: Int }
 
+pub spec fn Cube.along(self, axis: Axis) -> Int {
+  match axis {
+    :x => @x
+    :y => @y
+    :z => @z
+  }
+}
+
+pub spec fn Cube.moved(self, axis: Axis, to: Int) -> Cube {
+  match axis {
+    :x => Cube { ..self, x: to }
+    :y => Cube { ..self, y: to }
+    :z => Cube { ..self, z: to }
+  }
+}
+
+// A line along the axis goes through both.
+pub spec fn Cube.is_in_line(self, other: Cube, axis: Axis) -> Bool {
+  (axis == :x or @x == other.x) and (axis == :y or @y == other.y) and (axis == :z or @z == other.z)
+}
+
 pub spec fn Span.has(self, at: Int) -> Bool { @low <= at < @high }
 
 pub spec fn Box.has(self, cube: Cube) -> Bool {
   @x.has(cube.x) and @y.has(cube.y) and @z.has(cube.z)
+}
+
+pub spec fn Box.is_in_line(self, cube: Cube, axis: Axis) -> Bool {
+  (axis == :x or @x.has(cube.x))
+    and (axis == :y or @y.has(cube.y))
+    and (axis == :z or @z.has(cube.z))
 }
 
 pub spec fn takes_in(boxes: [Box], cube: Cube) -> Bool {
@@ -88,6 +115,13 @@ pub fn Box.encloses(self, other: Box) -> Bool {
 
 // The part of the box that the lines through `other`, along an axis, also go through.
 pub fn Box.in_line_with(self, other: Box, axis: Axis) -> Box? {
+  claim every cube: Cube {
+    (result is some(part) and part.is_in_line(cube, axis))
+      == (@is_in_line(cube, axis) and other.is_in_line(cube, axis))
+  }
+
+  claim if result is some(part) { @encloses(part) and part.along(axis) == @along(axis) }
+
   lines = other.with_span(axis, @along(axis))
   Box {
     x: try @x.shared_with(lines.x),
