@@ -21,6 +21,13 @@ pub spec fn is_across_wall(plan: Plan, thickest: Int, from: Cube, to: Cube, axis
     and is_clear(plan, from, axis, to.along(axis))
 }
 
+pub spec fn have_wall_between(plan: Plan, thickest: Int, one: Cube, other: Cube) -> Bool {
+  any axis: Axis {
+    is_across_wall(plan, thickest, one, other, axis)
+      or is_across_wall(plan, thickest, other, one, axis)
+  }
+}
+
 // Two claimed lots, by their indexes, and unassigned space that reaches from one to the other.
 pub data Crossing { lower: Size, upper: Size, axis: Axis, gap: Box }
 
