@@ -11,7 +11,7 @@ pub spec fn lists(affected: Affected, key: ChangeKey, name: Text) -> Bool {
   affected.get(key) is some(borders) and borders.has(name)
 }
 
-spec fn has_in_either(amendment: Amendment, name: Text, cube: Cube) -> Bool {
+pub spec fn has_in_either(amendment: Amendment, name: Text, cube: Cube) -> Bool {
   amendment.before.gives(name, cube) or amendment.after.gives(name, cube)
 }
 

@@ -53,6 +53,10 @@ pub proof fn keys_tell_apart(one: Change, other: Change) {
 // A box that has the same change throughout, which may be no change at all.
 pub data Parcel { box: Box, change: Change }
 
+pub fn Parcel.lot(self, version: Version) -> Lot {
+  Lot { box: @box, holding: @change.holding(version) }
+}
+
 // Some unit has the cube in one version, and not in the other.
 pub spec fn changes_hands(before: Plan, after: Plan, cube: Cube) -> Bool {
   any name: Text { before.gives(name, cube) != after.gives(name, cube) }
@@ -133,7 +137,7 @@ pub spec fn Amendment.plan(self, version: Version) -> Plan {
 pub fn Amendment.lots(self, version: Version) -> List<Lot> {
   claim divide_up(result, @plan(version))
 
-  @parcels.map(parcel => Lot { box: parcel.box, holding: parcel.change.holding(version) })
+  @parcels.map(parcel => parcel.lot(version))
 }
 
 fn Amendment.transferred_parcels(self) -> List<Parcel> {

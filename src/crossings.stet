@@ -28,6 +28,11 @@ pub spec fn have_wall_between(plan: Plan, thickest: Int, one: Cube, other: Cube)
   }
 }
 
+// The lines that are to be found.
+spec fn is_wanted(plan: Plan, thickest: Int, from: Cube, to: Cube, axis: Axis) -> Bool {
+  plan.is_claimed(from) and plan.is_claimed(to) and is_across_wall(plan, thickest, from, to, axis)
+}
+
 // Two claimed lots, by their indexes, and unassigned space that reaches from one to the other.
 pub data Crossing { lower: Size, upper: Size, axis: Axis, gap: Box }
 
@@ -57,7 +62,7 @@ pub spec fn Crossing.is_true_of(self, lots: [Lot], plan: Plan, thickest: Int) ->
       if @joins(from, to) {
         lots[@lower].box.has(from)
           and lots[@upper].box.has(to)
-          and is_across_wall(plan, thickest, from, to, @axis)
+          and is_wanted(plan, thickest, from, to, @axis)
       }
     }
   }
@@ -65,10 +70,6 @@ pub spec fn Crossing.is_true_of(self, lots: [Lot], plan: Plan, thickest: Int) ->
 
 pub spec fn lists(crossings: [Crossing], from: Cube, to: Cube, axis: Axis) -> Bool {
   any crossing in crossings { crossing.axis == axis and crossing.joins(from, to) }
-}
-
-spec fn is_wanted(plan: Plan, thickest: Int, from: Cube, to: Cube, axis: Axis) -> Bool {
-  plan.is_claimed(from) and plan.is_claimed(to) and is_across_wall(plan, thickest, from, to, axis)
 }
 
 pub spec fn misses_none(crossings: [Crossing], plan: Plan, thickest: Int) -> Bool {
@@ -155,6 +156,7 @@ spec fn Search.has_reached(self, beam: Beam) -> Bool {
     and beam.at < @lots.size
     and @lots[beam.at].box.encloses(beam.box)
     and @lots[beam.at].box.along(@axis).high == end
+    and not @lots[beam.source].holding.claimants.is_empty()
     and 0 <= end - beam.start <= @thickest
     and every from: Cube {
       if beam.leaves(from, @axis) {
