@@ -70,6 +70,14 @@ pub fn Inspection.new(take register: Register, thickest: Thickness?) -> Inspecti
   Inspection { register, thickest, walls, pockets }
 }
 
+// Each unassigned cube is wall or pocket, and not both, and no other cube is either.
+pub proof fn make_up_unassigned(plan: Plan, thickest: Thickness?) {
+  claim every cube: Cube {
+    Int(is_wall(plan, thickest, cube)) + Int(is_pocket(plan, thickest, cube))
+      == Int(plan.has_status(cube, :unassigned))
+  }
+}
+
 // The regions' boxes don't depend on how the plan was drawn.
 pub fn Inspection.regions(self) -> List<Region> {
   spec plan = @register.plan
@@ -90,14 +98,40 @@ pub fn Inspection.regions(self) -> List<Region> {
     }
   }
 
-  @register.claimed_regions()
-    + unassigned_region(@walls, is_wall: true)
-    + unassigned_region(@pockets, is_wall: false)
+  claimed = @register.claimed_regions()
+  walls = unassigned_region(@walls, is_wall: true)
+  pockets = unassigned_region(@pockets, is_wall: false)
+  proof make_up_unassigned(plan, @thickest)
+  prove every cube: Cube { takes_in(@walls, cube) == is_wall(plan, @thickest, cube) }
+  prove every cube: Cube { takes_in(@pockets, cube) == is_pocket(plan, @thickest, cube) }
+  prove every region in claimed {
+    every cube: Cube {
+      if takes_in(region.boxes, cube) { plan.is_claimed(cube) }
+    }
+  }
+
+  claimed + walls + pockets
 }
 
 // There's none if there are no boxes.
 fn unassigned_region(boxes: [Box], is_wall: Bool) -> List<Region> {
+  claim every cube: Cube {
+    result.sum(region => region.boxes.count(box => box.has(cube))) == Int(takes_in(boxes, cube))
+  }
+
+  claim every region in result {
+    not region.boxes.is_empty()
+      and region.is_wall == is_wall
+      and region.holding.is_inside
+      and region.holding.claimants.is_empty()
+  }
+
+  claim every region in result {
+    every cube: Cube { takes_in(region.boxes, cube) == takes_in(boxes, cube) }
+  }
+
   if boxes.is_empty() { return [] }
+  prove takes_in(boxes, boxes[0].corner())
   nobody = Holding { is_inside: true, claimants: Set() }
   [Region { holding: nobody, boxes: tidy.redraw(boxes), is_wall }]
 }

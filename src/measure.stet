@@ -18,7 +18,7 @@ spec fn cubes_in_column(is_in: fn(Cube) -> Bool, x: Int, y: Int) -> Int {
 }
 
 // Each cube that passes `is_in` is in exactly one of the boxes, and no other cube is in any.
-spec fn tiles(boxes: [Box], is_in: fn(Cube) -> Bool) -> Bool {
+pub spec fn tiles(boxes: [Box], is_in: fn(Cube) -> Bool) -> Bool {
   every cube: Cube {
     boxes.count(box => box.has(cube)) == if is_in(cube) { 1 } else { 0 }
   }
@@ -57,7 +57,7 @@ pub proof fn selection_adds_up<T: Exact>(
   some_space_has_volume(items.filter(keep).map(box_of), is_in)
 }
 
-proof fn some_space_has_volume(boxes: [Box], is_in: fn(Cube) -> Bool) {
+pub proof fn some_space_has_volume(boxes: [Box], is_in: fn(Cube) -> Bool) {
   require tiles(boxes, is_in)
   claim (boxes.sum(box => box.volume()) > 0) == any cube: Cube { is_in(cube) }
 
@@ -66,7 +66,7 @@ proof fn some_space_has_volume(boxes: [Box], is_in: fn(Cube) -> Bool) {
 
 // The count is taken a column and then a sheet at a time. At each level, the sum over positions and
 // the sum over boxes are swapped.
-proof fn tiles_add_up(boxes: [Box], is_in: fn(Cube) -> Bool) {
+pub proof fn tiles_add_up(boxes: [Box], is_in: fn(Cube) -> Bool) {
   require tiles(boxes, is_in)
   claim boxes.sum(box => box.volume()) == cubes_where(is_in)
 

@@ -59,6 +59,18 @@ pub fn Register.new(take plan: Plan) -> Register {
 }
 
 pub fn Register.claimed_lots(self) -> List<Lot> {
+  claim every cube: Cube {
+    result.count(lot => lot.box.has(cube)) == Int(@plan.is_claimed(cube))
+  }
+
+  claim every lot in result { @lots.has(lot) }
+
+  proof measure.selection_adds_up(
+    @lots,
+    lot => lot.box,
+    lot => not lot.holding.claimants.is_empty(),
+    cube => @plan.is_claimed(cube),
+  )
   @lots.filter(lot => not lot.holding.claimants.is_empty())
 }
 
@@ -76,7 +88,9 @@ pub fn Register.claimed_regions(self) -> List<Region> {
   claim every region in result { not region.boxes.is_empty() and not region.is_wall }
   claim every region in result {
     every cube: Cube {
-      if takes_in(region.boxes, cube) { region.holding.describes(@plan, cube) }
+      if takes_in(region.boxes, cube) {
+        region.holding.describes(@plan, cube) and @plan.is_claimed(cube)
+      }
     }
   }
 

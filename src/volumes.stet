@@ -1,5 +1,5 @@
 // Adds up a register's space, for the building and for each unit.
-import ./inspection { Inspection, is_pocket, is_sound_but_for_walls, is_wall }
+import ./inspection { Inspection, is_pocket, is_sound_but_for_walls, is_wall, make_up_unassigned }
 import ./measure { cubes_where }
 import ./plan { Plan, Status }
 import ./register { Lot, Register }
@@ -43,6 +43,7 @@ pub fn of_building(inspection: Inspection) -> Volumes {
     cube => plan.is_inside(cube),
   )
   proof statuses_add_up(register.lots)
+  proof walls_and_pockets_add_up(inspection)
   Volumes {
     singly_claimed: with_status(register, :singly_claimed),
     disputed: with_status(register, :disputed),
@@ -80,6 +81,29 @@ proof fn statuses_add_up(lots: [Lot]) {
     == lots.filter(lot => lot.holding.is_inside).sum(lot => lot.box.volume())
 
   if lots.size > 0 { statuses_add_up(lots[..lots.size - 1]) }
+}
+
+proof fn walls_and_pockets_add_up(inspection: Inspection) {
+  spec plan = inspection.register.plan
+  spec walls = inspection.walls.sum(box => box.volume())
+  spec pockets = inspection.pockets.sum(box => box.volume())
+  claim walls == cubes_where(cube => is_wall(plan, inspection.thickest, cube))
+  claim pockets == cubes_where(cube => is_pocket(plan, inspection.thickest, cube))
+  claim walls + pockets == cubes_with(plan, :unassigned)
+  claim (pockets > 0) == any cube: Cube { is_pocket(plan, inspection.thickest, cube) }
+
+  make_up_unassigned(plan, inspection.thickest)
+  prove (inspection.walls + inspection.pockets).sum(box => box.volume()) == walls + pockets
+  measure.tiles_add_up(inspection.walls, cube => is_wall(plan, inspection.thickest, cube))
+  measure.tiles_add_up(inspection.pockets, cube => is_pocket(plan, inspection.thickest, cube))
+  measure.tiles_add_up(
+    inspection.walls + inspection.pockets,
+    cube => plan.has_status(cube, :unassigned),
+  )
+  measure.some_space_has_volume(
+    inspection.pockets,
+    cube => is_pocket(plan, inspection.thickest, cube),
+  )
 }
 
 // The volume that each unit claims, by its status. A pair that's missing has none.
