@@ -11,6 +11,7 @@ rounded.
     tmp/register check examples/draft.json
     tmp/register boxes examples/draft.json
     tmp/register compare examples/draft.json examples/amended.json
+    tmp/register check --walls 30 examples/inner_faces.json
 
 | Command | Prints | Ends with 1 if |
 |-|-|-|
@@ -20,6 +21,8 @@ rounded.
 
 A command ends with 2 if a plan or the command line is wrong, with 3 if its output couldn't be
 written, with 141 if a pipe's reader went away, and otherwise with 0.
+
+Each command takes `--walls CM`, for [a plan that leaves room for walls](#walls-and-slabs).
 
 In a table of areas, Floor and Ceiling are those of the unit in the first column.
 
@@ -53,7 +56,7 @@ the heights of its floor and its ceiling. This one has a flat on split levels, a
 - A `kind` is `apartment`, `cellar` or `common`.
 - The parts of one unit, or of the building, may overlap or lie apart. Their space counts once.
 - A gap between two units is unassigned space, and doesn't make them neighbors. So draw outlines
-  and heights along the middle of walls and slabs.
+  and heights along the middle of walls and slabs, or else use `--walls`.
 - Each unit has its own name, and `compare` matches units by their names. Names that only look
   alike, such as a Latin "A" and a Cyrillic "А", are different units, and there's no warning.
 - A name can't have a text-direction character (U+061C, U+200E, U+200F, U+202A to U+202E, or U+2066
@@ -64,6 +67,48 @@ the heights of its floor and its ceiling. This one has a flat on split levels, a
 since every different set of claimants is listed. A slope can be drawn in steps of 1 cm, as flat
 layers, upright bands or overlapping contours. But where a diagonal wall runs up into a slope, each
 step of one meets each step of the other, so use steps of about 10 cm there.
+
+## Walls and slabs
+
+If flats are drawn to their inner faces, give `--walls CM`: the thickest wall or slab to expect, as a
+whole number from 1 to 200. Here, the outer walls and the slabs are 30 cm thick, and the wall between
+the flats is 20 cm:
+
+```json
+{
+  "building": [
+    { "floor": 0, "ceiling": 310, "outline": [[0,0], [1080,0], [1080,660], [0,660]] }
+  ],
+  "units": [
+    { "name": "Flat 1", "kind": "apartment", "parts": [
+      { "floor": 30, "ceiling": 280, "outline": [[30,30], [430,30], [430,630], [30,630]] }
+    ] },
+    { "name": "Flat 2", "kind": "apartment", "parts": [
+      { "floor": 30, "ceiling": 280, "outline": [[450,30], [1050,30], [1050,630], [450,630]] }
+    ] }
+  ]
+}
+```
+
+`check --walls 30` finds no pocket in it, and ends with 0. [A larger plan](examples/inner_faces.json)
+has a forgotten cupboard, which is the one pocket in [its report](examples/inner_faces.check.txt).
+
+**A mistaken gap of CM or less passes as wall,** however long and high it is. So give the smallest CM
+that fits the building, and look at the Thinnest column, where a slip of 1 cm stands out.
+
+- Unassigned space is in a pocket wherever it lies in a wholly unassigned cube with edges of CM + 1.
+  So a pocket takes in the walls around it, as far as such cubes reach. The rest is wall.
+- One unit faces another where a line along an axis leaves it, crosses 1 to CM centimeters that are
+  all unassigned, and enters the other. That doesn't make them neighbors.
+- `check` splits the unassigned volume into walls and pockets, lists only the pockets, and ends with
+  the units that face each other. Walls alone don't make it end with 1.
+- `boxes` labels wall `nobody (wall)`.
+- `compare` adds the units that a transfer's space faces, in a version in which that space is
+  claimed, unless the transfer names them. An area that both versions give counts once.
+
+With the option, each command takes up to about 2 seconds on a tower of 10,000 flats, or 6 if each is
+drawn as four rooms. A large CM is slow under a hipped slope that has a pocket above it: with 3,000
+steps, `check` takes 1 second at 30, and 13 at 200.
 
 ## What's proved, and what's tested
 
@@ -94,7 +139,7 @@ name, and writing the report's text are only tested.
 - The building and all claimed space are divided into boxes that don't overlap, and each box has
   exactly the units that claim it. So no double claim, or claim outside the building, is missed or
   made up.
-- The pockets have each unassigned cubic centimeter once, and nothing else.
+- Without `--walls`, the pockets have each unassigned cubic centimeter once, and nothing else.
 - The singly claimed, disputed and unassigned volumes add up to the building's. These four, and each
   unit's own volumes, are true counts of cubic centimeters.
 - Two units are found to be neighbors if and only if one ends and the other begins at a face with
@@ -111,9 +156,20 @@ name, and writing the report's text are only tested.
 - What each unit keeps, gains and loses are true counts, and the changes of kind are exactly those
   between the plans.
 
+**With `--walls`**
+- The pockets have each cubic centimeter that lies in a wholly unassigned cube of CM + 1 once, and
+  nothing else. The walls have the rest of the unassigned space once, and a box is marked as wall if
+  and only if it's wall.
+- The volumes of the walls and of the pockets are true counts, and add up to the unassigned volume.
+- Two units are found to face each other if and only if a line crosses a wall from one to the other,
+  and Thinnest is the shortest such crossing. The areas are only tested.
+- The units affected across a wall are exactly those that have no part in the transfer, and that its
+  space faces in a version in which it's claimed. These areas are only tested too.
+- All that's said above of claimants, neighbors and transfers holds with the option too.
+
 **Exit codes**, once the plans are accepted and the whole report is written
 - `check` ends with 0 if each cubic centimeter of the building has exactly one claimant and nothing
-  outside it has any, and otherwise with 1.
+  outside it has any, and otherwise with 1. With `--walls`, wall needs no claimant.
 - `compare` prints just "No space changes hands." and ends with 0 if the building, each unit's space
   and each unit's kind are the same. Otherwise it prints a report, and ends with 1.
 
@@ -122,16 +178,19 @@ name, and writing the report's text are only tested.
 Generated plans go from JSON through each command, and the printed report is read back and compared
 with a model that looks at one cell of a grid at a time. They have up to about 30 units, with jagged
 outlines and shafts, on an uneven grid of 8 by 8 by 4 cells that's from 12 cm across to the largest
-allowed. That covers what isn't proved:
+allowed, and are tried with and without `--walls`. That covers what isn't proved:
 
 - writing the findings as text: which go in each section, their order, names and numbers
-- the areas of shared walls and floors, and those that affected neighbors share with a transfer
+- the areas of shared walls and floors, those that affected neighbors share with a transfer, and
+  those that face across a wall
 - which unassigned boxes make one pocket, and which units are next to it
 - that the printed boxes don't depend on how a plan was drawn
 - that writing numbers with a point and zeros changes no report
+- that `--walls` reaches `boxes` and `compare`, and changes none of the sections on claims, neighbors
+  or transfers
 - that a valid file is accepted
 
-Decoding the JSON, tidying names and the wording of errors are tested by examples, and speed on a
-tower of 10,000 flats, a diagonal wall with 100,000 corners and slopes with 3,000 steps. Arithmetic
-and indexes that the compiler can't prove safe are checked as the program runs, so a slip there
-stops it.
+Decoding the JSON, reading CM, tidying names and the wording of errors are tested by examples, and
+speed on towers of 10,000 flats with and without walls, a diagonal wall with 100,000 corners and
+slopes with 3,000 steps. Arithmetic and indexes that the compiler can't prove safe are checked as the
+program runs, so a slip there stops it.
