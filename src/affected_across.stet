@@ -152,14 +152,7 @@ fn at_crossings(parcels: [Parcel], version: Version, all: [Crossing]) -> List<Pa
   }
 
   var patches = List<Patch>()
-  for seen, crossing in all {
-    invariant every key: ChangeKey {
-      every name: Text {
-        has_patch(patches, key, name)
-          == any i in 0..seen { is_found_at(parcels, version, all[i], key, name) }
-      }
-    }
-
+  for crossing in all {
     add_side(
       edit patches,
       parcels,

@@ -128,7 +128,6 @@ fn lots_ahead(lots: [Lot], axis: Axis) -> List<List<Size>> {
   contacts = faces.contacts_along(lots.map(lot => lot.box), axis)
   var ahead = List.filled(lots.size, List<Size>())
   for seen, contact in contacts {
-    invariant ahead.size == lots.size
     invariant every at, list in ahead {
       every next: Size {
         list.has(next) == any i in 0..seen { contacts[i].lower == at and contacts[i].upper == next }
@@ -182,7 +181,6 @@ fn Search.all(self) -> List<Crossing> {
 
   var found = List<Crossing>()
   for source in 0..@lots.size {
-    invariant every crossing in found { crossing.is_true_of(@lots, @plan, @thickest) }
     invariant every from: Cube {
       every to: Cube {
         if is_wanted(@plan, @thickest, from, to, @axis)
@@ -221,7 +219,6 @@ fn Search.leave(self, source: Size) -> List<Crossing> {
   } by {
     first = from.moved(@axis, from.along(@axis) + 1)
     prove @plan.has_status(first, :unassigned)
-    prove not box.has(first)
   }
 
   @follow(beam)
@@ -240,7 +237,6 @@ fn Search.follow(self, beam: Beam) -> List<Crossing> {
   nexts = @ahead[beam.at]
   var found = List<Crossing>()
   for seen, next in nexts {
-    invariant every crossing in found { crossing.is_true_of(@lots, @plan, @thickest) }
     invariant every from: Cube {
       every to: Cube {
         if @is_under_way(beam, from, to) and any i in 0..seen { @is_in_way(nexts[i], from) } {
@@ -276,12 +272,8 @@ proof fn goes_on(search: Search, beam: Beam) {
     prove search.lots[beam.at].box.has(last)
       and not search.lots[beam.at].box.has(first)
       and first == faces.next(last, axis)
-    prove first == to or search.plan.has_status(first, :unassigned)
     prove search.lots.count(lot => lot.box.has(first)) == 1
     if search.lots.find_where(lot => lot.box.has(first)) is some(next) {
-      prove search.lots.count(lot => lot.box.has(last)) <= 1
-      prove not search.lots[next].box.has(last)
-      prove faces.abut(search.lots[beam.at].box, search.lots[next].box, axis)
       prove search.ahead[beam.at].has(next) and search.is_in_way(next, from)
     }
   }

@@ -56,16 +56,6 @@ fn as_one<L: Key + Copy + Owned>(pieces: [Piece<L>]) -> List<Piece<Bool>> {
   claim every cube: Cube { covers(result, true, cube) == any_covers(pieces, cube) }
 
   simple = simplified(pieces) else copy pieces
-  prove every cube: Cube { any_covers(simple, cube) == any_covers(pieces, cube) } by {
-    if simple.first_where(piece => piece.box.has(cube)) is some(piece) {
-      prove covers(simple, piece.label, cube) and covers(pieces, piece.label, cube)
-    }
-
-    if pieces.first_where(piece => piece.box.has(cube)) is some(piece) {
-      prove covers(pieces, piece.label, cube) and covers(simple, piece.label, cube)
-    }
-  }
-
   simple.map(piece => Piece { label: true, box: piece.box })
 }
 

@@ -202,11 +202,6 @@ proof fn each_is_found(
     }
   } by {
     prove any crossing in all { crossing.joins(own, beyond) or crossing.joins(beyond, own) }
-    prove every crossing in all {
-      if crossing.joins(own, beyond) or crossing.joins(beyond, own) {
-        is_found_at(register.lots, crossing, one, other, limit)
-      }
-    }
   }
 }
 

@@ -101,14 +101,8 @@ pub fn Inspection.regions(self) -> List<Region> {
   claimed = @register.claimed_regions()
   walls = unassigned_region(@walls, is_wall: true)
   pockets = unassigned_region(@pockets, is_wall: false)
-  proof make_up_unassigned(plan, @thickest)
   prove every cube: Cube { takes_in(@walls, cube) == is_wall(plan, @thickest, cube) }
   prove every cube: Cube { takes_in(@pockets, cube) == is_pocket(plan, @thickest, cube) }
-  prove every region in claimed {
-    every cube: Cube {
-      if takes_in(region.boxes, cube) { plan.is_claimed(cube) }
-    }
-  }
 
   claimed + walls + pockets
 }
@@ -159,17 +153,10 @@ fn obstacles_in(plan: Plan) -> List<Piece<Obstacle>> {
     box,
   }))
 
-  prove every cube: Cube { any_covers(building, cube) == plan.is_inside(cube) }
-  prove every cube: Cube {
-    takes_in(outdoors, cube) == (space.everywhere().has(cube) and not plan.is_inside(cube))
-  }
-
   prove every cube: Cube { any_covers(claimed, cube) == plan.is_claimed(cube) } by {
     prove every unit in plan.units {
       if takes_in(unit.boxes, cube) { plan.gives(unit.name, cube) }
     }
-
-    prove any_covers(claimed, cube) == any unit in plan.units { takes_in(unit.boxes, cube) }
   }
 
   labeled(outdoors, :outdoors) + claimed
@@ -200,16 +187,10 @@ fn rooms_between(obstacles: [Piece<Obstacle>], thickest: Thickness) -> List<Box>
   prove every corner: Cube {
     takes_in(corners, corner) == fits_between(obstacles, corner, thickest)
   } by {
+    // A block that fits has its far corner in range too.
     far = Cube { x: corner.x + thickest, y: corner.y + thickest, z: corner.z + thickest }
     prove is_in_block(corner, thickest, corner) and is_in_block(corner, thickest, far)
     prove if fits_between(obstacles, corner, thickest) { within.has(corner) }
-    prove if within.has(corner) {
-      any_covers(blocked, corner) == any cube: Cube {
-        is_in_block(corner, thickest, cube) and any_covers(obstacles, cube)
-      }
-    }
-
-    prove takes_in(corners, corner) == (within.has(corner) and not any_covers(blocked, corner))
   }
 
   corners.map(box => blocks_from(box, thickest))
