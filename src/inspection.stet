@@ -66,7 +66,10 @@ pub fn Inspection.new(take register: Register, thickest: Thickness?) -> Inspecti
 
   obstacles = obstacles_in(register.plan)
   pockets = tidy.redraw(rooms_between(obstacles, limit))
-  walls = division.uncovered(space.everywhere(), obstacles + labeled(pockets, :pocket))
+  walls = division.uncovered(
+    space.everywhere(),
+    obstacles + pockets.map(box => Piece { label: Obstacle.pocket(box), box }),
+  )
   Inspection { register, thickest, walls, pockets }
 }
 
@@ -130,8 +133,9 @@ fn unassigned_region(boxes: [Box], is_wall: Bool) -> List<Region> {
   [Region { holding: nobody, boxes: tidy.redraw(boxes), is_wall }]
 }
 
-// What there is in place of a wall.
-type Obstacle = outdoors | unit(Text) | pocket
+// What there is in place of a wall. Each box of the pockets has its own label, since they're tidy
+// already, and to simplify them together would take as long again.
+type Obstacle = outdoors | unit(Text) | pocket(Box)
 
 fn labeled(boxes: [Box], label: Obstacle) -> List<Piece<Obstacle>> {
   claim every cube: Cube { any_covers(result, cube) == takes_in(boxes, cube) }
