@@ -46,6 +46,7 @@ None.
   directions. A repeated corner, or a spike with no width, is accepted and adds nothing.
 - An unknown or repeated field is refused. Only a plan's first mistake is reported.
 - The boxes that are printed depend only on the space, and not on how it was drawn.
+- CM is written as an integer, so `--walls 30.0` is refused, though a plan may have `30.0`.
 - A cube that makes a pocket lies wholly in the building, so an outer wall of CM or less is wall.
 - Two units that dispute both sides of a wall face each other from both sides, and both areas count.
 - A pair's Thinnest is its shortest crossing in any direction, through a wall or a slab.

@@ -70,9 +70,9 @@ step of one meets each step of the other, so use steps of about 10 cm there.
 
 ## Walls and slabs
 
-If flats are drawn to their inner faces, give `--walls CM`: the thickest wall or slab to expect, as a
-whole number from 1 to 200. Here, the outer walls and the slabs are 30 cm thick, and the wall between
-the flats is 20 cm:
+If flats are drawn to their inner faces, give `--walls CM`: the thickest wall or slab to expect, as
+a whole number from 1 to 200. Here, the outer walls and the slabs are 30 cm thick, and the wall
+between the flats is 20 cm:
 
 ```json
 {
@@ -90,11 +90,12 @@ the flats is 20 cm:
 }
 ```
 
-`check --walls 30` finds no pocket in it, and ends with 0. [A larger plan](examples/inner_faces.json)
-has a forgotten cupboard, which is the one pocket in [its report](examples/inner_faces.check.txt).
+`check --walls 30` finds no pocket in it, and ends with 0. [A larger
+plan](examples/inner_faces.json) has a forgotten cupboard, which is the one pocket in [its
+report](examples/inner_faces.check.txt).
 
-**A mistaken gap of CM or less passes as wall,** however long and high it is. So give the smallest CM
-that fits the building, and look at the Thinnest column, where a slip of 1 cm stands out.
+**A mistaken gap of CM or less passes as wall,** however long and high it is. So give the smallest
+CM that fits the building, and look at the Thinnest column, where a slip of 1 cm stands out.
 
 - Unassigned space is in a pocket wherever it lies in a wholly unassigned cube with edges of CM + 1.
   So a pocket takes in the walls around it, as far as such cubes reach. The rest is wall.
@@ -106,9 +107,10 @@ that fits the building, and look at the Thinnest column, where a slip of 1 cm st
 - `compare` adds the units that a transfer's space faces, in a version in which that space is
   claimed, unless the transfer names them. An area that both versions give counts once.
 
-With the option, each command takes up to about 2 seconds on a tower of 10,000 flats, or 6 if each is
-drawn as four rooms. A large CM is slow under a hipped slope that has a pocket above it: with 3,000
-steps, `check` takes 1 second at 30, and 13 at 200.
+With the option, each command takes 1 to 3 seconds on a tower of 10,000 flats, and 15 to 30 on one
+of 100,000. It takes about three times as long if each flat is drawn as four rooms, or if CM is so
+small that the walls are pockets. A large CM is slow under a hipped slope that has a pocket above
+it: with 3,000 steps, `check` takes 1 second at 30, and 13 at 200.
 
 ## What's proved, and what's tested
 
@@ -186,11 +188,11 @@ allowed, and are tried with and without `--walls`. That covers what isn't proved
 - which unassigned boxes make one pocket, and which units are next to it
 - that the printed boxes don't depend on how a plan was drawn
 - that writing numbers with a point and zeros changes no report
-- that `--walls` reaches `boxes` and `compare`, and changes none of the sections on claims, neighbors
-  or transfers
+- that `--walls` reaches `boxes` and `compare`, and changes none of the sections on claims,
+  neighbors or transfers
 - that a valid file is accepted
 
 Decoding the JSON, reading CM, tidying names and the wording of errors are tested by examples, and
 speed on towers of 10,000 flats with and without walls, a diagonal wall with 100,000 corners and
-slopes with 3,000 steps. Arithmetic and indexes that the compiler can't prove safe are checked as the
-program runs, so a slip there stops it.
+slopes with 3,000 steps. Arithmetic and indexes that the compiler can't prove safe are checked as
+the program runs, so a slip there stops it.
