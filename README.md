@@ -90,9 +90,8 @@ between the flats is 20 cm:
 }
 ```
 
-`check --walls 30` finds no pocket in it, and ends with 0. [A larger
-plan](examples/inner_faces.json) has a forgotten cupboard, which is the one pocket in [its
-report](examples/inner_faces.check.txt).
+`check --walls 30` finds no pocket in it, and ends with 0. A larger [plan](examples/inner_faces.json)
+has a forgotten cupboard, which is the one pocket in its [report](examples/inner_faces.check.txt).
 
 **A mistaken gap of CM or less passes as wall,** however long and high it is. So give the smallest
 CM that fits the building, and look at the Thinnest column, where a slip of 1 cm stands out.
