@@ -66,10 +66,20 @@ pub fn Inspection.new(take register: Register, thickest: Thickness?) -> Inspecti
 
   obstacles = obstacles_in(register.plan)
   pockets = tidy.redraw(rooms_between(obstacles, limit))
-  walls = division.uncovered(
-    space.everywhere(),
-    obstacles + pockets.map(box => Piece { label: Obstacle.pocket(box), box }),
-  )
+  in_pockets = pockets.map(box => Piece { label: Obstacle.pocket(box), box })
+
+  // These steps spare the prover a long search.
+  prove every corner: Cube {
+    fits_between(obstacles, corner, limit) == has_room_at(register.plan, corner, limit)
+  }
+
+  prove every cube: Cube {
+    takes_in(pockets, cube) == is_pocket(register.plan, thickest, cube)
+  }
+
+  prove every cube: Cube { any_covers(in_pockets, cube) == takes_in(pockets, cube) }
+
+  walls = division.uncovered(space.everywhere(), obstacles + in_pockets)
   Inspection { register, thickest, walls, pockets }
 }
 
