@@ -1,5 +1,6 @@
 // Divides a building's unassigned space into walls and pockets.
 import ./division { Piece, any_covers }
+import ./measure
 import ./plan { Holding, Plan }
 import ./register { Region, Register }
 import ./space { Box, Cube, Span, reach, takes_in }
@@ -59,28 +60,51 @@ pub type Inspection {
 pub fn Inspection.new(take register: Register, thickest: Thickness?) -> Inspection {
   claim identical(result.register, old register) and result.thickest == thickest
 
-  limit = thickest else {
-    pockets = register.lots.filter(lot => lot.holding.status() == :unassigned).map(lot => lot.box)
-    return Inspection { register, thickest, walls: [], pockets }
+  (walls, pockets) = if thickest is some(limit) {
+    walls_and_pockets(register.plan, limit)
+  } else {
+    (List<Box>(), unassigned_boxes(register))
   }
 
-  obstacles = obstacles_in(register.plan)
-  pockets = tidy.redraw(rooms_between(obstacles, limit))
+  Inspection { register, thickest, walls, pockets }
+}
+
+fn unassigned_boxes(register: Register) -> List<Box> {
+  claim every cube: Cube {
+    result.count(box => box.has(cube)) == Int(register.plan.has_status(cube, :unassigned))
+  }
+
+  proof measure.selection_adds_up(
+    register.lots,
+    lot => lot.box,
+    lot => lot.holding.status() == :unassigned,
+    cube => register.plan.has_status(cube, :unassigned),
+  )
+  register.lots.filter(lot => lot.holding.status() == :unassigned).map(lot => lot.box)
+}
+
+fn walls_and_pockets(plan: Plan, thickest: Thickness) -> (List<Box>, List<Box>) {
+  claim every cube: Cube {
+    result.0.count(box => box.has(cube)) == Int(is_wall(plan, thickest, cube))
+  }
+
+  claim every cube: Cube {
+    result.1.count(box => box.has(cube)) == Int(is_pocket(plan, thickest, cube))
+  }
+
+  obstacles = obstacles_in(plan)
+  pockets = tidy.redraw(rooms_between(obstacles, thickest))
   in_pockets = pockets.map(box => Piece { label: Obstacle.pocket(box), box })
 
   // These steps spare the prover a long search.
   prove every corner: Cube {
-    fits_between(obstacles, corner, limit) == has_room_at(register.plan, corner, limit)
+    fits_between(obstacles, corner, thickest) == has_room_at(plan, corner, thickest)
   }
 
-  prove every cube: Cube {
-    takes_in(pockets, cube) == is_pocket(register.plan, thickest, cube)
-  }
-
+  prove every cube: Cube { takes_in(pockets, cube) == is_pocket(plan, thickest, cube) }
   prove every cube: Cube { any_covers(in_pockets, cube) == takes_in(pockets, cube) }
 
-  walls = division.uncovered(space.everywhere(), obstacles + in_pockets)
-  Inspection { register, thickest, walls, pockets }
+  (division.uncovered(space.everywhere(), obstacles + in_pockets), pockets)
 }
 
 // Each unassigned cube is wall or pocket, and not both, and no other cube is either.
