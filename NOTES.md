@@ -1,7 +1,9 @@
 # Notes
 
 ## Open questions
-None.
+- Should `--renamed` accept a NEW that the earlier plan gives to another unit, which isn't renamed
+  itself? A flat that takes the number of one that's abolished is such a case. It's refused for now,
+  since the earlier plan would have two units of one name, and a merger would hide a transfer.
 
 ## Rules that must always hold
 1. Every cubic centimeter of the building is in exactly one box, and that box names exactly the
@@ -18,6 +20,8 @@ None.
     and walls and pockets add up exactly to the unassigned volume.
 11. No unit that faces another, or a transfer, across a wall is missed or made up.
 12. `--walls` never changes who claims any space, who its neighbors are, or any transfer.
+13. A unit that's renamed with `--renamed` never gains or loses space merely because of its new name.
+14. Every renaming that's applied is listed in the report.
 
 ## Other rules
 - Unassigned space is one pocket where it's joined by faces, and not where it meets only at an edge.
@@ -40,7 +44,7 @@ None.
 - A name loses extra spaces and the other invisible characters that Unicode calls ignorable, and its
   accents are composed. One plan can't have names that differ only in case, by Unicode's default
   rules. Between versions, any other difference in a name, even of case, makes it a new unit, so its
-  space is reported as transferred.
+  space is reported as transferred, unless `--renamed` gives the new name.
 - A number may have a point and then only zeros. Any other fraction, or any exponent, is refused.
 - An outline is refused if it goes around some area twice, or around two areas in opposite
   directions. A repeated corner, or a spike with no width, is accepted and adds nothing.
@@ -52,3 +56,9 @@ None.
 - A pair's Thinnest is its shortest crossing in any direction, through a wall or a slab.
 - A wall that a transfer faces across is unassigned in the version that's judged, whatever it is in
   the other. The unit beyond it has its space in that same version.
+- Renamings never make two units into one. They're refused if a NEW is given twice, or if an earlier
+  unit that isn't renamed has that name already, even in another case.
+- A renaming may change only a name's case, and two units may swap names. The same renaming can't be
+  given twice, and its names are compared after they're tidied.
+- Only the first mistake in the renamings is reported. A value that's wrong in itself is found before
+  the plans are read.
