@@ -72,7 +72,7 @@ pub fn read(source: Str) -> Plan {
     invariant every earlier in units { taken.has(unicode.name_key(earlier.name)) }
     invariant every earlier in entry.units[..index] { not earlier.has_direction_char() }
 
-    name = read_name(unit.name, index + 1)
+    name = read_name(unit.name, "unit {index + 1}: the name")
     owner = "unit {json.quote(name)}"
     if not taken.add(unicode.name_key(name)) {
       fail Invalid { message: "{owner}: an earlier unit has the same name" }
@@ -94,21 +94,19 @@ fn malformed(source: Str, error: json.Error) -> Invalid {
 }
 
 // Two versions of a plan are matched by name, so differences that nobody can see are removed or
-// refused.
-fn read_name(written: Str, position: Int) -> Text {
+// refused. A complaint begins with `subject`.
+pub fn read_name(written: Str, subject: Str) -> Text {
   // This has to come first, since tidying would drop them.
   if written.char_list().first_where(is_direction_char) is some(char) {
     code = "U+{Int(char).hex(4).upper_ascii()}"
-    fail Invalid { message: "unit {position}: the name has a text-direction character ({code})" }
+    fail Invalid { message: "{subject} has a text-direction character ({code})" }
   }
 
   name = tidy_name(written)
-  if name.is_empty() {
-    fail Invalid { message: "unit {position}: the name is blank" }
-  }
+  if name.is_empty() { fail Invalid { message: "{subject} is blank" } }
 
   if name.char_list().any(char => char.is_unsafe_to_print()) {
-    fail Invalid { message: "unit {position}: the name has a control character" }
+    fail Invalid { message: "{subject} has a control character" }
   }
 
   name
