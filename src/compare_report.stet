@@ -3,18 +3,25 @@ import ./affected { Affected }
 import ./affected_across
 import ./amendment { Amendment, Difference, KindChange, is_only_redrawn }
 import ./inspection { Thickness }
+import ./plan { Plan }
+import ./renaming { Renaming }
 import ./wording { columns, cubic_meters, finding, holder, section }
 
-// Returns none if the two versions differ only in how they're drawn.
-pub fn write(amendment: Amendment, walls: Thickness?) -> Text? {
+// Returns none if the two versions differ only in how they're drawn. The amendment's earlier plan
+// has the new names already.
+pub fn write(amendment: Amendment, renamings: [Renaming], walls: Thickness?) -> Text? {
   proved require amendment.before.has_distinct_names()
-  claim (result is none) == is_only_redrawn(amendment.before, amendment.after)
+  claim (result is none)
+    == (renamings.is_empty() and is_only_redrawn(amendment.before, amendment.after))
   claim if result is some(text) { text.starts_with("Transfers") }
 
   transfers = amendment.transfers()
   building_changes = amendment.building_changes()
   kind_changes = amendment.kind_changes()
-  if transfers.is_empty() and building_changes.is_empty() and kind_changes.is_empty() {
+  if transfers.is_empty()
+      and building_changes.is_empty()
+      and kind_changes.is_empty()
+      and renamings.is_empty() {
     return none
   }
 
@@ -45,6 +52,8 @@ pub fn write(amendment: Amendment, walls: Thickness?) -> Text? {
   if not kind_changes.is_empty() {
     sections.push(section("Changes of kind", kind_changes.map(kind_line).join("\n")))
   }
+
+  if not renamings.is_empty() { sections.push(name_section(renamings, amendment.after)) }
 
   sections.join("\n")
 }
@@ -112,4 +121,12 @@ fn building_line(difference: Difference) -> Text {
 
 fn kind_line(change: KindChange) -> Text {
   "{wording.name(change.name)}: from {change.before.name} to {change.after.name}"
+}
+
+fn name_section(renamings: [Renaming], after: Plan) -> Text {
+  section("Changes of name", renaming.in_order(renamings, after).map(name_line).join("\n"))
+}
+
+fn name_line(change: Renaming) -> Text {
+  "{wording.name(change.after)}: formerly {wording.name(change.before)}"
 }

@@ -9,6 +9,7 @@ import ./inspection { Inspection, Thickness, is_sound_but_for_walls }
 import ./plan { Plan }
 import ./plan_file
 import ./register { Register }
+import ./renaming { Renaming }
 import ./volumes
 
 // Checks who claims each part of a building. Plans are JSON files, in centimeters.
@@ -16,14 +17,20 @@ type Command =
   | check(plan: cli.File, Options)  // report volumes, conflicts, and shared walls and floors
   | boxes(plan: cli.File, Options)  // list the building's boxes, and who claims each
   // list transfers, and the neighbors that they affect
-  | compare(before: cli.File, after: cli.File, Options)
+  | compare(before: cli.File, after: cli.File, CompareOptions)
 
 data Options {
   walls: Thickness?,  // the thickest wall or slab to expect between inner faces, from 1 to 200
 }
 
+data CompareOptions {
+  walls: Thickness?,  // the thickest wall or slab to expect between inner faces, from 1 to 200
+  renamed: List<cli.AnyText>,  // the unit called OLD in BEFORE is called NEW in AFTER
+}
+
 Command is cli.Cli
 Options is cli.Cli { walls as "--walls CM" }
+CompareOptions is cli.Cli { walls as "--walls CM", renamed as "--renamed OLD=NEW" }
 
 table Exit    | code: u8 {
   all_clear   | 0
@@ -32,7 +39,7 @@ table Exit    | code: u8 {
   lost_output | 3
 }
 
-// A plan that can't be used, and why.
+// A plan or a renaming that can't be used, and why.
 data Refused { message: Text }
 
 data Report { text: Text, exit: Exit }
@@ -42,8 +49,8 @@ spec fn Report.is_verdict_on(self, plan: Plan, walls: Thickness?) -> Bool {
   @exit.code == if passes { 0 } else { 1 }
 }
 
-spec fn Report.is_verdict_on_change(self, before: Plan, after: Plan) -> Bool {
-  if is_only_redrawn(before, after) {
+spec fn Report.is_verdict_on_change(self, before: Plan, after: Plan, is_renamed: Bool) -> Bool {
+  if not is_renamed and is_only_redrawn(before, after) {
     @exit.code == 0 and @text == "No space changes hands.\n"
   } else {
     @exit.code == 1 and @text.starts_with("Transfers")
@@ -55,6 +62,14 @@ fn read_plan(file: cli.File) -> Plan {
 
   source = io.read_text(file.path()) catch e { fail Refused { message: e.unquoted() } }
   plan_file.read(source) catch e { fail Refused { message: "{file.text()}: {e.message}" } }
+}
+
+fn refused_renaming(why: plan_file.Invalid) -> Refused {
+  Refused { message: "--renamed: {why.message}" }
+}
+
+fn read_renamings(values: [cli.AnyText]) -> List<Renaming> {
+  values.map(value => renaming.read(value.text())) catch e { fail refused_renaming(e) }
 }
 
 fn inspect(file: cli.File, options: Options) -> Inspection {
@@ -71,11 +86,19 @@ fn check(inspection: Inspection) -> Report {
   }
 }
 
-fn compare(amendment: Amendment, walls: Thickness?) -> Report {
-  proved require amendment.before.has_distinct_names()
-  claim result.is_verdict_on_change(amendment.before, amendment.after)
+fn compare(
+  take before: Plan,
+  take after: Plan,
+  renamings: [Renaming],
+  walls: Thickness?,
+) -> Report {
+  proved require before.has_distinct_names()
+  claim if succeeds {
+    result.is_verdict_on_change(old before, old after, not renamings.is_empty())
+  }
 
-  text = compare_report.write(amendment, walls)
+  renamed = renaming.apply(renamings, before, after) catch e { fail refused_renaming(e) }
+  text = compare_report.write(Amendment(renamed, after), renamings, walls)
     else return Report { text: "No space changes hands.\n", exit: :all_clear }
 
   Report { text, exit: :findings }
@@ -88,12 +111,12 @@ fn run(command: Command) -> Report {
     }
   }
 
-  claim if succeeds and command is :compare(old_file, new_file, _) {
+  claim if succeeds and command is :compare(old_file, new_file, options) {
     any read_plan(one) returned was {
       any read_plan(other) returned now {
         identical(one, old_file)
           and identical(other, new_file)
-          and result.is_verdict_on_change(was, now)
+          and result.is_verdict_on_change(was, now, not options.renamed.is_empty())
       }
     }
   }
@@ -104,8 +127,10 @@ fn run(command: Command) -> Report {
       text: boxes_report.write(inspect(file, options)),
       exit: :all_clear,
     }
-    :compare(before, after, options) =>
-      compare(Amendment(read_plan(before), read_plan(after)), options.walls)
+    :compare(before, after, options) => {
+      renamings = read_renamings(options.renamed)
+      compare(read_plan(before), read_plan(after), renamings, options.walls)
+    }
   }
 }
 

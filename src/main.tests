@@ -753,3 +753,191 @@ test "--walls changes no claim, neighbor or transfer in generated plans" (
     }
   })
 }
+
+// Flats side by side, each with its name and where it begins and ends.
+fn flats_in_a_row(flats: [(Str, Int, Int)]) -> Text {
+  plan_json([box(0, 1200, 0, 500, 0, 300)], flats.map(((name, left, right)) => unit_json(name, [
+    box(left, right, 0, 500, 0, 300),
+  ])))
+}
+
+fn three_flats(last: Str = "Flat 3") -> Text {
+  flats_in_a_row([("Flat 1", 0, 400), ("Flat 2", 400, 800), (last, 800, 1200)])
+}
+
+fn compare_with(options: Str, before: Str, after: Str) -> CommandResult {
+  write_file("before", before)
+  write_file("after", after)
+  run_command("compare {options} before after")
+}
+
+// The result of a comparison that finds nothing but these changes of name.
+fn only_renamed(lines: [Str]) -> CommandResult {
+  headings = ["Transfers", "Units that gain or lose space (m³)", "Affected neighbors (m²)"]
+  nothing = headings.map(heading => "{heading}\n  None\n\n").join("")
+  CommandResult {
+    exit_code: 1,
+    stdout: "{nothing}Changes of name\n{lines.map(line => "  {line}\n").join("")}",
+  }
+}
+
+test "a change of name gives a full report and ends with 1, though nothing else differs"
+    with scenarios {
+  with_plans(() => {
+    expect compare_with("--renamed 'Flat 3=Apt 3'", three_flats(), three_flats("Apt 3"))
+      == only_renamed([`"Apt 3": formerly "Flat 3"`])
+  })
+}
+
+test "a wall that moves between renamed flats is the only transfer" with scenarios {
+  with_plans(() => {
+    after = flats_in_a_row([("West", 850, 1200), ("Middle", 400, 850), ("Flat 1", 0, 400)])
+    expect compare_with("--renamed 'Flat 2=Middle' --renamed 'Flat 3=West'", three_flats(), after)
+      == CommandResult {
+        exit_code: 1,
+        stdout: """
+          Transfers
+            Transfer 1, from "West" to "Middle": 7.500000 m³
+              x 800 to 850, y 0 to 500, z 0 to 300
+
+          Units that gain or lose space (m³)
+            Unit       Before    Gained      Lost      After
+            Middle  60.000000  7.500000  0.000000  67.500000
+            West    60.000000  0.000000  7.500000  52.500000
+
+          Affected neighbors (m²)
+            None
+
+          Changes of name
+            "West": formerly "Flat 3"
+            "Middle": formerly "Flat 2"
+
+          """,
+      }
+  })
+}
+
+test "two flats move up by one, whichever renaming comes first" with scenarios {
+  with_plans(() => {
+    (one, other) = ("--renamed 'Flat 1=Flat 2'", "--renamed 'Flat 2=Flat 3'")
+    before = flats_in_a_row([("Flat 1", 0, 400), ("Flat 2", 400, 1200)])
+    after = flats_in_a_row([("Flat 2", 0, 400), ("Flat 3", 400, 1200)])
+    expect compare_with(each("{one} {other}", "{other} {one}"), before, after)
+      == only_renamed([`"Flat 2": formerly "Flat 1"`, `"Flat 3": formerly "Flat 2"`])
+  })
+}
+
+test "the names in a renaming are tidied, and a new unit may take the old one" with scenarios {
+  with_plans(() => {
+    options = "--renamed ' Flat  1 = Cafe\u{301}' --renamed 'Flat 2=East'"
+    before = flats_in_a_row([("Flat 1", 0, 800), ("Flat 2", 800, 1200)])
+    after = flats_in_a_row([("Flat 1", 0, 300), (`Caf\u00e9`, 300, 800), ("East", 800, 1200)])
+    expect compare_with(options, before, after) == CommandResult {
+      exit_code: 1,
+      stdout: """
+        Transfers
+          Transfer 1, from "Café" to "Flat 1": 45.000000 m³
+            x 0 to 300, y 0 to 500, z 0 to 300
+
+        Units that gain or lose space (m³)
+          Unit        Before     Gained       Lost      After
+          Café    120.000000   0.000000  45.000000  75.000000
+          Flat 1    0.000000  45.000000   0.000000  45.000000
+
+        Affected neighbors (m²)
+          None
+
+        Changes of name
+          "Café": formerly "Flat 1"
+          "East": formerly "Flat 2"
+
+        """,
+    }
+  })
+}
+
+test "a unit has its new name across a wall, and in a change of kind" with scenarios {
+  with_plans(() => {
+    building = [box(0, 1080, 0, 660, 0, 590)]
+    loft = [box(30, 1050, 30, 630, 310, 560)]
+    first = unit_json("Flat 1", [box(30, 430, 30, 630, 30, 280)])
+    before = [
+      first,
+      unit_json("Flat 2", [box(450, 1050, 30, 630, 30, 280)]),
+      unit_json("Loft", loft, "common"),
+    ]
+    after = [
+      first,
+      unit_json("Flat 2", [box(450, 950, 30, 630, 30, 280)]),
+      unit_json("Flat 3", loft),
+    ]
+    options = "--walls 30 --renamed 'Loft=Flat 3'"
+    expect compare_with(options, plan_json(building, before), plan_json(building, after))
+      == CommandResult {
+        exit_code: 1,
+        stdout: """
+          Transfers
+            Transfer 1, from "Flat 2" to nobody: 15.000000 m³
+              x 950 to 1050, y 30 to 630, z 30 to 280
+
+          Units that gain or lose space (m³)
+            Unit       Before    Gained       Lost      After
+            Flat 2  90.000000  0.000000  15.000000  75.000000
+
+          Affected neighbors (m²)
+            None
+
+          Affected across walls up to 30 cm (m²)
+            Unit    Transfer    Wall   Floor  Ceiling
+            Flat 3         1  0.0000  6.0000   0.0000
+
+          Changes of kind
+            "Flat 3": from common to apartment
+
+          Changes of name
+            "Flat 3": formerly "Loft"
+
+          """,
+      }
+  })
+}
+
+test "an old name may begin with a dash, and a new one may have an = or a quote" with scenarios {
+  with_plans(() => {
+    expect compare_with(`--renamed '-A=B="C"'`, three_flats("-A"), three_flats(`B=\"C\"`))
+      == only_renamed([`"B=\"C\"": formerly "-A"`])
+  })
+}
+
+test "a renaming that can't be applied ends with 2, and prints no report" with scenarios {
+  with_plans(() => {
+    split = flats_in_a_row([
+      ("Flat 1", 0, 400),
+      ("Flat 2", 400, 800),
+      ("Apt 3", 800, 1000),
+      ("Apt 4", 1000, 1200),
+    ])
+    (options, after, message) = each(
+      ("'Flat 9=Apt 3'", three_flats("Apt 3"), `"Flat 9" isn't in the earlier plan`),
+      ("'Flat 3=apt 3'", three_flats("Apt 3"), `"apt 3" isn't in the later plan`),
+      ("'Flat 3=Apt 3' --renamed 'Flat 3=Apt 4'", split, `"Flat 3" is given twice as an old name`),
+      ("'Flat 3'", three_flats(), `"Flat 3" has no = between the old name and the new`),
+      ("'Flat 3=Flat 3'", three_flats(), `"Flat 3" is both the old name and the new`),
+      (
+        "'Flat 3=Flat 2'",
+        flats_in_a_row([("Flat 1", 0, 400), ("Flat 2", 400, 1200)]),
+        `"Flat 2" is taken: the earlier plan has a unit "Flat 2", which isn't renamed`,
+      ),
+    )
+    expect compare_with("--renamed {options}", three_flats(), after)
+      == CommandResult { exit_code: 2, stderr: "register: --renamed: {message}\n" }
+  })
+}
+
+test "check and boxes don't take --renamed" with scenarios {
+  with_plans(() => {
+    refused = run_command("{each("check", "boxes")} --renamed 'Flat 1=Flat 2' amended")
+    expect refused.exit_code == 2 and refused.stdout.is_empty()
+    expect refused.stderr.starts_with("register: unknown option --renamed")
+  })
+}

@@ -54,3 +54,10 @@ fn check(renamings: [Renaming], before: Plan, after: Plan) {
     }
   }
 }
+
+// The renamings, in the order of the later plan's units.
+pub fn in_order(renamings: [Renaming], after: Plan) -> List<Renaming> {
+  var places = Map<Text, Int>()
+  for place, unit in after.units { places[unit.name] = place }
+  renamings.sorted_by(renaming => places[renaming.after])
+}
