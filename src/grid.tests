@@ -178,6 +178,26 @@ pub fn Drawing.redrawn(self, edit rng: Rng) -> Drawing {
   Drawing { building: in_strips(edit rng, cells_of(@building)), units }
 }
 
+// New names for some of the units, as (old, new) in any order. They include chains and swaps.
+pub fn Drawing.any_renamings(self, edit rng: Rng) -> List<(Text, Text)> {
+  var chosen = @units.map(unit => unit.name).filter(_ => rng.chance(0.5))
+  rng.shuffle(edit chosen)
+  var names = chosen + List.filled_by(rng.below(4), index => "Apt {index}")
+  rng.shuffle(edit names)
+  List
+    .filled_by(chosen.size, index => (chosen[index], names[index]))
+    .filter(((was, now)) => was != now)
+}
+
+pub fn Drawing.renamed(self, renamings: [(Text, Text)]) -> Drawing {
+  units = @units.map(unit => Owner {
+    ..unit,
+    name: renamings.first_where(((was, _)) => was == unit.name)?.1 else unit.name,
+  })
+
+  Drawing { ..self, units }
+}
+
 pub type Edit =
   | nudge_unit
   | nudge_building

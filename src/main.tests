@@ -941,3 +941,65 @@ test "check and boxes don't take --renamed" with scenarios {
     expect refused.stderr.starts_with("register: unknown option --renamed")
   })
 }
+
+fn as_options(renamings: [(Text, Text)]) -> Text {
+  renamings.map(((was, now)) => "--renamed '{was}={now}'").join(" ")
+}
+
+test "compare --renamed prints what generated edits do to each cell" (
+  seed: u64,
+  scale: Scale,
+  care: Care,
+  edits: Edits,
+  has_walls: Bool,
+) with scenarios {
+  var rng = random.new(seed)
+  lines = Grid(edit rng, scale)
+  before = Drawing(edit rng, care)
+  var edited = before.redrawn(edit rng)
+  for change in edits { edited.amend(edit rng, change) }
+
+  // Only a unit that's in both versions can be renamed.
+  kept = before.units.filter(unit => edited.units.any(other => other.name == unit.name))
+  renamings = Drawing { ..before, units: kept }.any_renamings(edit rng)
+  after = edited.renamed(renamings)
+  thickest = if has_walls { lines.any_thickness(edit rng) } else { none }
+  walls = if thickest is some(limit) { "--walls {limit}" } else { "" }
+  with_plans(() => {
+    compared =
+      compare_with("{walls} {as_options(renamings)}", before.json(lines), after.json(lines))
+    printed.expect_comparison(
+      compared.stdout, compared.exit_code, lines, before, after, thickest, renamings,
+    )
+  })
+}
+
+test "any two renamings are refused, or give the report on an earlier plan with the new names"
+    with scenarios {
+  earlier: List<Text> = ["A", "B", "C"]
+  later: List<Text> = ["B", "a", "D"]
+  after = flats_in_a_row([(later[0], 0, 500), (later[1], 500, 800), (later[2], 800, 1200)])
+  pairs = ["A", "B", "C", "D"].flat_map(was => ["A", "a", "B", "D"].map(now => ("{was}", "{now}")))
+  with_plans(() => {
+    for one in pairs {
+      for other in pairs {
+        renamings = [one, other]
+        compared = compare_with(as_options(renamings), three_in_a_row(earlier), after)
+        names = earlier.map(name => renamings.first_where(((was, _)) => was == name)?.1 else name)
+        as_if = compare_with("", three_in_a_row(names), after)
+        fits = one.0 != other.0
+          and renamings.all(((was, now)) => was != now and earlier.has(was) and later.has(now))
+        if fits and as_if.exit_code != 2 {
+          expect compared.exit_code == 1
+          expect compared.stdout.starts_with("{as_if.stdout}\nChanges of name\n")
+        } else {
+          expect compared.exit_code == 2 and compared.stdout.is_empty()
+        }
+      }
+    }
+  })
+}
+
+fn three_in_a_row(names: [Text]) -> Text {
+  flats_in_a_row([(names[0], 0, 400), (names[1], 400, 800), (names[2], 800, 1200)])
+}

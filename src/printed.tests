@@ -275,16 +275,18 @@ pub fn expect_comparison(
   report: Str,
   exit_code: Int,
   grid: Grid,
-  before: Drawing,
+  earlier: Drawing,
   after: Drawing,
   thickest: Int? = none,
+  renamings: [(Text, Text)] = [],
 ) {
+  before = earlier.renamed(renamings)
   (was, now) = (before.survey(), after.survey())
   moved = all_cells().filter(cell => was.claimants(cell) != now.claimants(cell))
   rebuilt = all_cells()
     .filter(cell => was.building.has(cell) != now.building.has(cell) and not moved.has(cell))
   kinds = kind_lines(before, after)
-  if moved.is_empty() and rebuilt.is_empty() and kinds.is_empty() {
+  if moved.is_empty() and rebuilt.is_empty() and kinds.is_empty() and renamings.is_empty() {
     expect exit_code == 0 and report == "No space changes hands.\n"
     return
   }
@@ -308,6 +310,11 @@ pub fn expect_comparison(
   }
 
   expect (bodies.get("Changes of kind") else "") == kinds
+  expect bodies.has("Changes of name") == not renamings.is_empty()
+  if not renamings.is_empty() {
+    expect sections(report).last() == ("Changes of name", name_lines(renamings, after))
+  }
+
   expect bodies.has("Changes to the building alone") == not rebuilt.is_empty()
   if bodies.get("Changes to the building alone") is some(body) {
     expect_findings(body, grid, by_title(rebuilt, cell => {
@@ -324,6 +331,17 @@ fn kind_lines(before: Drawing, after: Drawing) -> Text {
       if was.name == now.name and was.kind != now.kind {
         lines.add("\"{now.name}\": from {was.kind} to {now.kind}\n")
       }
+    }
+  }
+
+  lines
+}
+
+fn name_lines(renamings: [(Text, Text)], after: Drawing) -> Text {
+  var lines = ""
+  for unit in after.units {
+    for (was, now) in renamings {
+      if now == unit.name { lines.add("\"{now}\": formerly \"{was}\"\n") }
     }
   }
 
