@@ -64,6 +64,18 @@ expect_lines 1 '^  Transfer [0-9]'
 expect_lines 1 '^  Transfer 1, from "F10" to "F0" and "F10": 0\.300000 m'
 expect_lines 2 '^  (F11|F110) +1 '
 
+# Every flat moves up by one number, and the same wall moves as above.
+awk '{
+  if (match($0, /"F[0-9]+"/)) sub(/"F[0-9]+"/, "\"F" (substr($0, RSTART + 2, RLENGTH - 3) + 1) "\"")
+  print
+}' amended.json > renumbered.json
+renamings=$(awk 'BEGIN { for (n = 0; n < 10000; n++) printf "--renamed F%d=F%d\n", n, n + 1 }')
+run 1 compare tower.json renumbered.json $renamings
+expect_lines 1 '^  Transfer [0-9]'
+expect_lines 1 '^  Transfer 1, from "F11" to "F1" and "F11": 0\.300000 m'
+expect_lines 2 '^  (F12|F111) +1 '
+expect_lines 10000 '^  "F[0-9]+": formerly "F[0-9]+"$'
+
 # A diagonal wall that's drawn in steps of one centimeter.
 awk 'BEGIN {
   n = 50000
