@@ -14,6 +14,9 @@ pub fn write(amendment: Amendment, renamings: [Renaming], walls: Thickness?) -> 
   claim (result is none)
     == (renamings.is_empty() and is_only_redrawn(amendment.before, amendment.after))
   claim if result is some(text) { text.starts_with("Transfers") }
+  claim if result is some(text) and not renamings.is_empty() {
+    text.ends_with(name_section(renamings, amendment.after))
+  }
 
   transfers = amendment.transfers()
   building_changes = amendment.building_changes()

@@ -69,6 +69,8 @@ fn refused_renaming(why: plan_file.Invalid) -> Refused {
 }
 
 fn read_renamings(values: [cli.AnyText]) -> List<Renaming> {
+  claim if succeeds { result.size == values.size }
+
   values.map(value => renaming.read(value.text())) catch e { fail refused_renaming(e) }
 }
 
@@ -93,8 +95,16 @@ fn compare(
   walls: Thickness?,
 ) -> Report {
   proved require before.has_distinct_names()
+  claim succeeds == renaming.can_apply(renamings, old before, old after)
   claim if succeeds {
     result.is_verdict_on_change(old before, old after, not renamings.is_empty())
+  }
+
+  // The report is on the renamed plan, and it's given every renaming to list.
+  claim before compare_report.write(amendment, listed, _) {
+    renaming.is_renamed(old before, renamings, amendment.before)
+      and amendment.after == old after
+      and listed == renamings
   }
 
   renamed = renaming.apply(renamings, before, after) catch e { fail refused_renaming(e) }

@@ -1,14 +1,17 @@
 // Follows units from one version of a plan to the next, when their names change.
 import json
 import unicode
-import ./plan { Plan, Unit }
+import ./plan { Plan }
 import ./plan_file { Invalid, read_name }
+import ./space { Cube }
 
 // What one unit is called in the earlier plan, and in the later one.
 pub data Renaming { before: Text, after: Text }
 
 // Reads OLD=NEW.
 pub fn read(value: Str) -> Renaming {
+  claim if succeeds { result.before != result.after }
+
   quoted = json.quote(value)
   (left, some(right)) = value.cut('=')
     else fail Invalid { message: "{quoted} has no = between the old name and the new" }
@@ -22,8 +25,63 @@ pub fn read(value: Str) -> Renaming {
 
 fn invalid(name: Str, reason: Str) -> Invalid { Invalid { message: "{json.quote(name)} {reason}" } }
 
+spec fn is_old_name(renamings: [Renaming], name: Text) -> Bool {
+  any renaming in renamings { renaming.before == name }
+}
+
+// The unit that was called `was` is now called `now`, which is the same name unless it's renamed.
+pub spec fn leads_to(renamings: [Renaming], was: Text, now: Text) -> Bool {
+  if is_old_name(renamings, was) {
+    any renaming in renamings { renaming.before == was and renaming.after == now }
+  } else {
+    now == was
+  }
+}
+
+spec fn Renaming.is_between(self, before: Plan, after: Plan) -> Bool {
+  (any unit in before.units { unit.name == @before })
+    and any unit in after.units { unit.name == @after }
+}
+
+// No name is given twice, each is in its plan, and none of the new ones is still in use.
+pub spec fn can_apply(renamings: [Renaming], before: Plan, after: Plan) -> Bool {
+  renamings.all_distinct(renaming => renaming.before)
+    and renamings.all_distinct(renaming => renaming.after)
+    and (every renaming in renamings { renaming.is_between(before, after) })
+    and every unit in before.units {
+      is_old_name(renamings, unit.name) or every renaming in renamings {
+        unicode.name_key(renaming.after) != unicode.name_key(unit.name)
+      }
+    }
+}
+
+// The plans are the same, unit by unit, apart from just these changes of name.
+pub spec fn is_renamed(before: Plan, renamings: [Renaming], renamed: Plan) -> Bool {
+  renamed.building == before.building
+    and renamed.units.size == before.units.size
+    and every at, unit in renamed.units {
+      leads_to(renamings, before.units[at].name, unit.name)
+        and unit.kind == before.units[at].kind
+        and unit.boxes == before.units[at].boxes
+    }
+}
+
 // The earlier plan, as if it had used the new names.
 pub fn apply(renamings: [Renaming], take before: Plan, after: Plan) -> Plan {
+  claim succeeds == can_apply(renamings, old before, after)
+  claim if succeeds { is_renamed(old before, renamings, result) }
+  claim if succeeds and renamings.is_empty() { result == old before }
+  claim if succeeds and (old before).has_distinct_names() { result.has_distinct_names() }
+
+  // Renamed or not, each unit has just the space that it had, and none of another's.
+  claim if succeeds {
+    every at, unit in result.units {
+      every cube: Cube {
+        result.gives(unit.name, cube) == (old before).gives((old before).units[at].name, cube)
+      }
+    }
+  }
+
   check(renamings, before, after)
 
   new_names = Map.of(renamings, renaming => (renaming.before, renaming.after))
@@ -35,10 +93,21 @@ pub fn apply(renamings: [Renaming], take before: Plan, after: Plan) -> Plan {
 }
 
 fn check(renamings: [Renaming], before: Plan, after: Plan) {
+  claim succeeds == can_apply(renamings, before, after)
+
   earlier = Set.of(before.units.map(unit => unit.name))
   later = Set.of(after.units.map(unit => unit.name))
   var old_names = Set<Text>(), new_names = Set<Text>()
-  for Renaming { before: was, after: now } in renamings {
+  for at, Renaming { before: was, after: now } in renamings {
+    invariant every name: Text { old_names.has(name) == is_old_name(renamings[..at], name) }
+    invariant every name: Text {
+      new_names.has(name) == any done in renamings[..at] { done.after == name }
+    }
+
+    invariant renamings[..at].all_distinct(renaming => renaming.before)
+    invariant renamings[..at].all_distinct(renaming => renaming.after)
+    invariant every done in renamings[..at] { done.is_between(before, after) }
+
     if not earlier.has(was) { fail invalid(was, "isn't in the earlier plan") }
     if not later.has(now) { fail invalid(now, "isn't in the later plan") }
     if not old_names.add(was) { fail invalid(was, "is given twice as an old name") }
@@ -57,6 +126,8 @@ fn check(renamings: [Renaming], before: Plan, after: Plan) {
 
 // The renamings, in the order of the later plan's units.
 pub fn in_order(renamings: [Renaming], after: Plan) -> List<Renaming> {
+  claim is_permutation(result, renamings)
+
   var places = Map<Text, Int>()
   for place, unit in after.units { places[unit.name] = place }
   renamings.sorted_by(renaming => places[renaming.after])

@@ -1,3 +1,4 @@
+import ./plan { Unit }
 import ./samples { box }
 
 test "a value is split at its first =, and its names are tidied" {
