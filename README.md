@@ -17,12 +17,13 @@ rounded.
 |-|-|-|
 | `check PLAN` | volumes, double claims, unassigned pockets, claims outside the building, and shared walls and floors ([example](examples/draft.check.txt)) | any space is disputed, unassigned, or claimed outside the building |
 | `boxes PLAN` | the building as exact boxes, and who claims each ([example](examples/draft.boxes.txt)) | |
-| `compare BEFORE AFTER` | transfers, what each unit gains and loses, and the affected neighbors ([example](examples/compare.txt)) | space changes hands, the building's extent changes, or a unit changes kind |
+| `compare BEFORE AFTER` | transfers, what each unit gains and loses, and the affected neighbors ([example](examples/compare.txt)) | space changes hands, the building's extent changes, or a unit changes kind or is renamed |
 
 A command ends with 2 if a plan or the command line is wrong, with 3 if its output couldn't be
 written, with 141 if a pipe's reader went away, and otherwise with 0.
 
 Each command takes `--walls CM`, for [a plan that leaves room for walls](#walls-and-slabs).
+`compare` also takes `--renamed OLD=NEW`, for [a unit that has a new name](#renamed-units).
 
 In a table of areas, Floor and Ceiling are those of the unit in the first column.
 
@@ -111,6 +112,31 @@ of 100,000. It takes about three times as long if each flat is drawn as four roo
 small that the walls are pockets. A large CM is slow under a hipped slope that has a pocket above
 it: with 3,000 steps, `check` takes 1 second at 30, and 13 at 200.
 
+## Renamed units
+
+To `compare`, a unit with a new name is a new unit, and all of its space is a transfer. To follow it
+instead, give `--renamed OLD=NEW` for each unit that's called OLD in the earlier plan and NEW in the
+later one. Here two flats move up by one, and a wall moves in the cellar:
+
+    tmp/register compare --renamed "Flat 2=Flat 3" --renamed "Flat 3=Flat 4" \
+      examples/amended.json examples/renumbered.json
+
+The [report](examples/renumbered.compare.txt) is written as if the earlier plan had used the new
+names, so that wall is its only transfer. It ends with:
+
+    Changes of name
+      "Flat 3": formerly "Flat 2"
+      "Flat 4": formerly "Flat 3"
+
+- A new name has to be registered, so `compare` ends with 1 even if nothing else differs.
+- All renamings apply at once, in any order. The later plan may give OLD to a new unit.
+- The value is split at its first `=`, so OLD can't have one. Both names are tidied and checked like
+  those in a plan, and then matched exactly.
+- A renaming that can't be applied ends with 2, and no report. OLD has to be in the earlier plan and
+  NEW in the later one, they have to differ, and neither can be given twice. Nor can NEW be the name
+  of another earlier unit, even in another case, unless that one is renamed too. So if a flat takes
+  in its neighbor and that neighbor's name, leave the option out, and the space is a transfer.
+
 ## What's proved, and what's tested
 
 Apart from the one on numbers, the proofs begin with the names, outlines and heights that were
@@ -168,18 +194,28 @@ name, and writing the report's text are only tested.
   space faces in a version in which it's claimed. These areas are only tested too.
 - All that's said above of claimants, neighbors and transfers holds with the option too.
 
-**Exit codes**, once the plans are accepted and the whole report is written
+**With `--renamed`**, once each value has been read as two different names
+- The renamings are accepted if and only if each OLD is in the earlier plan, each NEW is in the later
+  one, neither is given twice, and no earlier unit that keeps its name has a NEW, in any case.
+- The plan that's compared is the earlier one with just those names changed, and all that's said
+  above of two versions holds of it. Each unit has exactly the space that it had under its old name,
+  so none gains or loses any by being renamed.
+- If there's a renaming, the report ends with "Changes of name", which is written from a list that
+  has each renaming once. The order and the text of its lines are only tested.
+
+**Exit codes**, once the plans and renamings are accepted and the whole report is written
 - `check` ends with 0 if each cubic centimeter of the building has exactly one claimant and nothing
   outside it has any, and otherwise with 1. With `--walls`, wall needs no claimant.
 - `compare` prints just "No space changes hands." and ends with 0 if the building, each unit's space
-  and each unit's kind are the same. Otherwise it prints a report, and ends with 1.
+  and each unit's kind are the same, and no unit is renamed. Otherwise it prints a report, and ends
+  with 1.
 
 ### Only tested
 
 Generated plans go from JSON through each command, and the printed report is read back and compared
 with a model that looks at one cell of a grid at a time. They have up to about 30 units, with jagged
 outlines and shafts, on an uneven grid of 8 by 8 by 4 cells that's from 12 cm across to the largest
-allowed, and are tried with and without `--walls`. That covers what isn't proved:
+allowed, and are tried with and without `--walls` and `--renamed`. That covers what isn't proved:
 
 - writing the findings as text: which go in each section, their order, names and numbers
 - the areas of shared walls and floors, those that affected neighbors share with a transfer, and
@@ -189,9 +225,10 @@ allowed, and are tried with and without `--walls`. That covers what isn't proved
 - that writing numbers with a point and zeros changes no report
 - that `--walls` reaches `boxes` and `compare`, and changes none of the sections on claims,
   neighbors or transfers
+- that the names given to `--renamed` are the ones that are applied
 - that a valid file is accepted
 
-Decoding the JSON, reading CM, tidying names and the wording of errors are tested by examples, and
-speed on towers of 10,000 flats with and without walls, a diagonal wall with 100,000 corners and
-slopes with 3,000 steps. Arithmetic and indexes that the compiler can't prove safe are checked as
-the program runs, so a slip there stops it.
+Decoding the JSON, reading CM and OLD=NEW, tidying names and the wording of errors are tested by
+examples, and speed on towers of 10,000 flats with and without walls, a renumbering of all of them,
+a diagonal wall with 100,000 corners and slopes with 3,000 steps. Arithmetic and indexes that the
+compiler can't prove safe are checked as the program runs, so a slip there stops it.

@@ -31,6 +31,10 @@ expect_exit 0 "$PROGRAM" check "$examples/amended.json"
 expect_exit 1 "$PROGRAM" compare "$examples/draft.json" "$examples/amended.json"
 diff "$examples/compare.txt" out
 
+expect_exit 1 "$PROGRAM" compare --renamed "Flat 2=Flat 3" --renamed "Flat 3=Flat 4" \
+  "$examples/amended.json" "$examples/renumbered.json"
+diff "$examples/renumbered.compare.txt" out
+
 expect_exit 1 "$PROGRAM" check --walls 30 "$examples/inner_faces.json"
 diff "$examples/inner_faces.check.txt" out
 
