@@ -195,13 +195,14 @@ name, and writing the report's text are only tested.
 - All that's said above of claimants, neighbors and transfers holds with the option too.
 
 **With `--renamed`**, once each value has been read as two different names
-- The renamings are accepted if and only if each OLD is in the earlier plan, each NEW is in the later
-  one, neither is given twice, and no earlier unit that keeps its name has a NEW, in any case.
+- The renamings are accepted if and only if each OLD is in the earlier plan, each NEW is in the
+  later one, neither is given twice, and no earlier unit that keeps its name has one of the new
+  names, even in another case.
 - The plan that's compared is the earlier one with just those names changed, and all that's said
   above of two versions holds of it. Each unit has exactly the space that it had under its old name,
   so none gains or loses any by being renamed.
-- If there's a renaming, the report ends with "Changes of name", which is written from a list that
-  has each renaming once. The order and the text of its lines are only tested.
+- If there's a renaming, the report ends with the section "Changes of name", which is given a line
+  for each renaming. The order, wording and layout of those lines are only tested.
 
 **Exit codes**, once the plans and renamings are accepted and the whole report is written
 - `check` ends with 0 if each cubic centimeter of the building has exactly one claimant and nothing

@@ -126,7 +126,12 @@ fn kind_line(change: KindChange) -> Text {
   "{wording.name(change.name)}: from {change.before.name} to {change.after.name}"
 }
 
-fn name_section(renamings: [Renaming], after: Plan) -> Text {
+pub fn name_section(renamings: [Renaming], after: Plan) -> Text {
+  claim result.starts_with("Changes of name")
+  claim before section(_, body) {
+    every change in renamings { body.contains(name_line(change)) }
+  }
+
   section("Changes of name", renaming.in_order(renamings, after).map(name_line).join("\n"))
 }
 

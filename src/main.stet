@@ -100,6 +100,10 @@ fn compare(
     result.is_verdict_on_change(old before, old after, not renamings.is_empty())
   }
 
+  claim if succeeds and not renamings.is_empty() {
+    result.text.ends_with(compare_report.name_section(renamings, old after))
+  }
+
   // The report is on the renamed plan, and it's given every renaming to list.
   claim before compare_report.write(amendment, listed, _) {
     renaming.is_renamed(old before, renamings, amendment.before)
