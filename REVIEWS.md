@@ -41,3 +41,50 @@ The owner chose to refuse text-direction characters and to accept `300.0`. The r
   steps of 1 cm over 10 m, took 27 s and 1.7 GB, and printed 376,000 lines. Fewer boxes would do,
   but only if the reports cut space in another way. An outline with 25,000 teeth of different
   lengths took 30 s, and takes twice that since the fix.
+
+## 2027-01-08: a second review, after `--walls` and `--renamed`
+
+No wrong volume, area, name or exit code was found, but two kinds of plan cost far too much. I tried:
+- 4,000 random pairs of plans through all three commands, against a separate model that counts cubic
+  centimeters, with and without `--walls`, with chains and swaps of names, and at ±10¹²
+- odd numbers, fields, names, and values of CM and OLD=NEW
+- a file cut short, doubled or linked, the program piped into itself, and a full or closed output
+- 10,000 flats in a row, a slab and an estate, turned and round blocks, ramps, roofs and a dome
+
+### Bugs
+1. **A small annex makes a roof elsewhere take a minute, or 11 GB.** The plan has two units, and the
+   building has the parts of both. Each part is a rectangle with floor 0.
+   - The attic: for each i below 3,000, from `[i, i]` to `[8000 - i, 6000 - i]`, ceiling 300 + i.
+   - The annex, 13 m away: for each i below 70, from `[10i - 2000, 0]` to `[10i - 1990, 1000 - 10i]`,
+     ceiling 200 + 10i. That's a diagonal wall under a slope, in the steps that README.md advises.
+
+   This should take under a second, since each unit alone does, and so do both if the annex has 60
+   steps (0.3 s and 13 MB). With 70, `check` took 58 s and 5.2 GB to print 22 lines, and `compare` of
+   the plan with itself took 27 s and 11 GB. A roof of 30 by 20 m took 940 MB to compare, up from 8.
+   It also happens to a roof of 60 by 40 m that's in layers for the building and in bands for the
+   attic: `check` went from 0.07 s to over 15 s and 2 GB, where I stopped it.
+2. **`--walls` takes minutes on 9,800 flats on sloping ground.** For each i and j below 70, let
+   x = 1000i + j, y = 1000j + i and z = 3i + 5j. The building has a part from `[x, y]` to
+   `[x + 800, y + 800]`, at heights z to z + 600. In it are two flats from `[x + 20, y + 20]` to
+   `[x + 780, y + 780]`, at heights z + 20 to z + 290, and z + 310 to z + 580. Nothing overlaps.
+
+   The ticket for `--walls` asks for "seconds at most on 10,000 flats drawn to their inner faces",
+   and with z = 0 reports of the same length take 1 to 2 s. But `check --walls 30` took 64 to 76 s,
+   and `boxes --walls 30` took 125 to 162 s. Even `boxes` without the option took 42 s.
+
+### Questions for the owner
+In each of these, the program does what the tickets or NOTES.md say.
+- **Should a diagonal wall count by its real thickness?** Two flats have a wall of 25 cm between
+  them at 45°, which is 35 cm along an axis. `check --walls 30` passes it as wall and ends with 0, but
+  doesn't find that they face each other, and `compare --walls 30` leaves out the flat beyond it. At
+  that angle, a mistaken gap of up to 42 cm (60 along an axis) passes too, with no row to show it.
+- **Should a flat be able to take the number of one that's abolished?** This is NOTES.md's open
+  question, and it reaches further than one flat. If Flat 1 takes in Flat 2, and all the later flats
+  move down by one, none of them can be followed: "Flat 3=Flat 2" is refused, and without it so is
+  "Flat 4=Flat 3", and so on. Each is then a transfer, as it was before there was a `--renamed`.
+- **Should tables keep their order after a Hebrew or Arabic name?** The report's text is right, but
+  laid out by Unicode's rules for text direction (I used FriBidi), a row that begins with "דירה 1" is
+  mirrored under its English header. The flat's gain stands under Lost, and Before and After swap.
+- **Should the facing table give the thickest crossing too?** Two flats are 10 cm apart along 4 m. If
+  one is drawn 20 cm short along all but 10 cm of that, `check --walls 30` ends with 0 and prints the
+  same row for the pair. So Thinnest doesn't show a slip that widens part of a wall.
