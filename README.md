@@ -139,11 +139,10 @@ names, so that wall is its only transfer. It ends with:
 
 ## What's proved, and what's tested
 
-Apart from the one on numbers, the proofs begin with the names, outlines and heights that were
-decoded from a plan's JSON. They end with the boxes, names and volumes that a report is written
-from, and with the exit code. They hold for plans of any size, but don't say that a command
-finishes, or that it never crashes. Reading the file, deciding whether two spellings are the same
-name, and writing the report's text are only tested.
+The rules below are proved of what the program finds in a plan, and of its exit code. They hold for
+plans of any size, but don't say that a command finishes, or that it never crashes. Reading the
+file, deciding whether two spellings are the same name, measuring areas, and writing the findings
+into the report are only tested.
 
 **Numbers**
 - A number's text is accepted if and only if it's a whole number in range, with no exponent and only
@@ -154,9 +153,9 @@ name, and writing the report's text are only tested.
 - An outline is accepted if and only if its sides are parallel to x or y, it encloses something, and
   it goes around all that it encloses once, in the same direction. A plan is never accepted if one
   of its outlines isn't, or if a ceiling isn't above its floor.
-- The building and each unit have exactly the space of their parts. "Encloses" is defined by
-  counting the sides that pass to the left of a point. That this is the usual inside is proved for a
-  clockwise rectangle, and tested for other outlines.
+- The building and each unit have exactly the space that their parts enclose.
+- To tell whether an outline encloses a point, the proofs count its sides to the left of that point.
+  That this gives the usual inside is proved for a clockwise rectangle, and tested for other outlines.
 
 **Names**
 - A plan is never accepted if a unit's name has a text-direction character. The list of those
@@ -166,11 +165,11 @@ name, and writing the report's text are only tested.
 - The building and all claimed space are divided into boxes that don't overlap, and each box has
   exactly the units that claim it. So no double claim, or claim outside the building, is missed or
   made up.
-- Without `--walls`, the pockets have each unassigned cubic centimeter once, and nothing else.
+- Without `--walls`, the pockets are exactly the unassigned space, and none of it is listed twice.
 - The singly claimed, disputed and unassigned volumes add up to the building's. These four, and each
   unit's own volumes, are true counts of cubic centimeters.
 - Two units are found to be neighbors if and only if one ends and the other begins at a face with
-  positive area. The size of that area is only tested.
+  positive area.
 
 **Two versions**
 - Each cubic centimeter whose claimants change is in exactly one box of one transfer, with the right
@@ -184,14 +183,15 @@ name, and writing the report's text are only tested.
   between the plans.
 
 **With `--walls`**
-- The pockets have each cubic centimeter that lies in a wholly unassigned cube of CM + 1 once, and
-  nothing else. The walls have the rest of the unassigned space once, and a box is marked as wall if
-  and only if it's wall.
+- The pockets are exactly the space that lies in a wholly unassigned cube with edges of CM + 1. The
+  rest of the unassigned space is marked as wall, and nothing else is. No space is listed twice.
 - The volumes of the walls and of the pockets are true counts, and add up to the unassigned volume.
-- Two units are found to face each other if and only if a line crosses a wall from one to the other,
-  and Thinnest is the shortest such crossing. The areas are only tested.
+- Two units are found to face each other if and only if a line along an axis goes from one to the
+  other through 1 to CM centimeters that are all unassigned. Thinnest is the shortest such crossing.
+  A diagonal or sloping gap can be wider than that along the axes and still pass as wall, and then
+  the units on its two sides aren't found to face each other.
 - The units affected across a wall are exactly those that have no part in the transfer, and that its
-  space faces in a version in which it's claimed. These areas are only tested too.
+  space faces in a version in which that space is claimed.
 - All that's said above of claimants, neighbors and transfers holds with the option too.
 
 **With `--renamed`**, once each value has been read as two different names
@@ -201,8 +201,8 @@ name, and writing the report's text are only tested.
 - The plan that's compared is the earlier one with just those names changed, and all that's said
   above of two versions holds of it. Each unit has exactly the space that it had under its old name,
   so none gains or loses any by being renamed.
-- If there's a renaming, the report ends with the section "Changes of name", which is given a line
-  for each renaming. The order, wording and layout of those lines are only tested.
+- If there's a renaming, the report ends with the section "Changes of name". That every renaming is
+  printed there, with the right names, is only tested.
 
 **Exit codes**, once the plans and renamings are accepted and the whole report is written
 - `check` ends with 0 if each cubic centimeter of the building has exactly one claimant and nothing
