@@ -88,3 +88,49 @@ In each of these, the program does what the tickets or NOTES.md say.
 - **Should the facing table give the thickest crossing too?** Two flats are 10 cm apart along 4 m. If
   one is drawn 20 cm short along all but 10 cm of that, `check --walls 30` ends with 0 and prints the
   same row for the pair. So Thinnest doesn't show a slip that widens part of a wall.
+
+## 2027-01-08: a third review, of what the second didn't try
+
+No wrong volume, area, name or exit code was found, but one more kind of plan costs far too much.
+I tried:
+- 172 larger random pairs of plans, with up to 150 units, 300 parts in a unit and a CM of 200. Each
+  kept its findings when turned upside down, moved and compared backwards, and its exact reports
+  when redrawn from the output of `boxes`.
+- 282,000 characters in names, Windows files, escaped field names, and other ways to write a kind
+- signals, a limit on file size, and a slow reader on a pipe that doesn't block
+- a new survey that moves the faces of 10,000 flats, corridors that every flat claims, walls drawn as
+  one common unit, vaults, lofts, car parks and terraces, many also with x and y swapped
+
+### Bug
+1. **A terrace whose houses are set back by 5 cm takes minutes and gigabytes.** For each i below 100,
+   a house is one unit, 6 by 10 m, with a gable roof in flat layers. For each k below 500, it has a
+   part from `[600i, 5i + k]` to `[600i + 600, 5i + 1000 - k]`, with ceiling 600 + k and floor
+   599 + k, or 0 if k is 0. The building has the parts of all the houses. No houses overlap.
+
+   This should take about a second. README.md allows slopes in steps of 1 cm, and with x and y
+   swapped, or with no setback, `check` takes under 1 s and 120 MB. But it took 41 s and 2.7 GB to
+   print 318 lines, and `compare --walls 30` took 60 s and 3.2 GB to report one `--renamed` house.
+   With 200 houses, `check` took 161 s and 8 GB, against 2 s when swapped. This isn't the diagonal
+   wall that the owner let stand: every house is square to the axes, and `boxes` prints just one box
+   for each part, either way round.
+
+   A car park with a fall of 2% shows it less badly. Its 100 by 24 spaces are 240 by 490 cm, and 10 cm
+   apart. They and the building are drawn in bands, with ceiling 250 and a floor that drops from 0 by
+   1 cm for each 50 along x. `check --walls 30` took 16 s and 860 MB, and 0.1 s with a level floor.
+
+### Questions for the owner
+None of these goes against the tickets or NOTES.md.
+- **Should `compare` give the kind of a unit that's new or gone?** A common "Laundry" is replaced by
+  "Flat 2". The transfer is listed, but the report is the same whether "Flat 2" is common or an
+  apartment, so it doesn't show that common space became private. Under one name, it would.
+- **Should a diagonal wall and a slope that never meet make a short report?** A unit fills its
+  building. For each y below 1,000 it has a part from `[y, y]` to `[2000, y + 1]`, at heights 0 to
+  300, and for each z below 300 one from `[2000, 0]` to `[2300 - z, 1000]`, at z to z + 1. The wall
+  and the slope are 10 m apart, yet `boxes`, or a transfer of the unit, prints 300,000 lines. With x
+  and y swapped it's 1,300. README.md warns only of a wall that runs up into a slope.
+- **Should a second `--walls` be refused?** The last one wins. With a gap of 1 m in the plan,
+  `check --walls 30 PLAN --walls 200` ends with 0, and only the report's labels show which was used.
+- **Should a name keep the invisible characters that change how it's written?** Persian loses its
+  U+200C, so the report joins letters that the plan keeps apart. Japanese loses its variation
+  selectors, so a change from 葛 U+E0100 to 葛 U+E0101 gives "No space changes hands.", and
+  `--renamed` refuses the two as the same name.
