@@ -847,6 +847,9 @@ test "the names in a renaming are tidied, and a new unit may take the old one" w
         Affected neighbors (m²)
           None
 
+        New and abolished units
+          "Flat 1": new (apartment)
+
         Changes of name
           "Café": formerly "Flat 1"
           "East": formerly "Flat 2"
@@ -1002,4 +1005,131 @@ test "any two renamings are refused, or give the report on an earlier plan with 
 
 fn three_in_a_row(names: [Text]) -> Text {
   flats_in_a_row([(names[0], 0, 400), (names[1], 400, 800), (names[2], 800, 1200)])
+}
+
+fn room(left: Int, right: Int) -> List<Box> { [box(left, right, 0, 500, 0, 300)] }
+
+fn beside_a_flat(name: Str, kind: Str) -> Text {
+  units = [unit_json("Flat 1", room(0, 400)), unit_json(name, room(400, 800), kind)]
+  plan_json(room(0, 400) + room(400, 800), units)
+}
+
+test "compare gives the kinds of a laundry and of the unit that replaces it" with scenarios {
+  with_plans(() => {
+    kind = each("apartment", "common")
+    expect compare_with("", beside_a_flat("Laundry", "common"), beside_a_flat("Flat 2", kind))
+      == CommandResult {
+        exit_code: 1,
+        stdout: """
+          Transfers
+            Transfer 1, from "Laundry" to "Flat 2": 60.000000 m³
+              x 400 to 800, y 0 to 500, z 0 to 300
+
+          Units that gain or lose space (m³)
+            Unit        Before     Gained       Lost      After
+            Laundry  60.000000   0.000000  60.000000   0.000000
+            Flat 2    0.000000  60.000000   0.000000  60.000000
+
+          Affected neighbors (m²)
+            Neighbor  Transfer     Wall   Floor  Ceiling
+            Flat 1           1  15.0000  0.0000   0.0000
+
+          New and abolished units
+            "Laundry": abolished (common)
+            "Flat 2": new ({kind})
+
+          """,
+      }
+  })
+}
+
+test "a renamed unit is neither new nor abolished" with scenarios {
+  with_plans(() => {
+    (before, after) = (beside_a_flat("Laundry", "common"), beside_a_flat("Flat 2", "apartment"))
+    expect compare_with("--renamed 'Laundry=Flat 2'", before, after) == CommandResult {
+      exit_code: 1,
+      stdout: """
+        Transfers
+          None
+
+        Units that gain or lose space (m³)
+          None
+
+        Affected neighbors (m²)
+          None
+
+        Changes of kind
+          "Flat 2": from common to apartment
+
+        Changes of name
+          "Flat 2": formerly "Laundry"
+
+        """,
+    }
+  })
+}
+
+test "abolished and then new units come in their plans' orders, between the other sections"
+    with scenarios {
+  with_plans(() => {
+    before = plan_json(room(0, 200) + room(200, 400) + room(400, 800) + room(800, 1000), [
+      unit_json("Store", room(0, 200), "cellar"),
+      unit_json("Laundry", room(200, 400), "common"),
+      unit_json("Flat 1", room(400, 800)),
+      unit_json("Hall", room(800, 1000), "common"),
+    ])
+    after = plan_json(room(0, 1030), [
+      unit_json("Flat 1", room(0, 300)),
+      unit_json("Bikes", room(300, 400), "common"),
+      unit_json("Flat 2", room(400, 800)),
+      unit_json("Hall", room(800, 1000), "cellar"),
+    ])
+    expect compare_with("--walls 30 --renamed 'Flat 1=Flat 2'", before, after) == CommandResult {
+      exit_code: 1,
+      stdout: """
+        Transfers
+          Transfer 1, from "Store" to "Flat 1": 30.000000 m³
+            x 0 to 200, y 0 to 500, z 0 to 300
+          Transfer 2, from "Laundry" to "Flat 1": 15.000000 m³
+            x 200 to 300, y 0 to 500, z 0 to 300
+          Transfer 3, from "Laundry" to "Bikes": 15.000000 m³
+            x 300 to 400, y 0 to 500, z 0 to 300
+
+        Units that gain or lose space (m³)
+          Unit        Before     Gained       Lost      After
+          Store    30.000000   0.000000  30.000000   0.000000
+          Laundry  30.000000   0.000000  30.000000   0.000000
+          Flat 1    0.000000  45.000000   0.000000  45.000000
+          Bikes     0.000000  15.000000   0.000000  15.000000
+
+        Affected neighbors (m²)
+          Neighbor  Transfer     Wall   Floor  Ceiling
+          Store            2  15.0000  0.0000   0.0000
+          Laundry          1  15.0000  0.0000   0.0000
+          Flat 2           3  15.0000  0.0000   0.0000
+          Flat 1           3  15.0000  0.0000   0.0000
+          Bikes            2  15.0000  0.0000   0.0000
+
+        Affected across walls up to 30 cm (m²)
+          None
+
+        Changes to the building alone
+          Added, claimed by nobody: 4.500000 m³
+            x 1000 to 1030, y 0 to 500, z 0 to 300
+
+        New and abolished units
+          "Store": abolished (cellar)
+          "Laundry": abolished (common)
+          "Flat 1": new (apartment)
+          "Bikes": new (common)
+
+        Changes of kind
+          "Hall": from common to cellar
+
+        Changes of name
+          "Flat 2": formerly "Flat 1"
+
+        """,
+    }
+  })
 }
