@@ -285,8 +285,10 @@ pub fn expect_comparison(
   moved = all_cells().filter(cell => was.claimants(cell) != now.claimants(cell))
   rebuilt = all_cells()
     .filter(cell => was.building.has(cell) != now.building.has(cell) and not moved.has(cell))
+  unmatched = unmatched_lines(before, after, "abolished") + unmatched_lines(after, before, "new")
   kinds = kind_lines(before, after)
   if moved.is_empty() and rebuilt.is_empty() and kinds.is_empty() and renamings.is_empty() {
+    expect unmatched.is_empty()
     expect exit_code == 0 and report == "No space changes hands.\n"
     return
   }
@@ -309,6 +311,16 @@ pub fn expect_comparison(
       == across_rows(grid, names, transfers, [was, now], limit)
   }
 
+  last_sections = [
+    ("Changes to the building alone", rebuilt.size),
+    ("New and abolished units", unmatched.size),
+    ("Changes of kind", kinds.size),
+    ("Changes of name", renamings.size),
+  ]
+  expect bodies.keys()[if thickest is none { 3 } else { 4 }..]
+    == last_sections.filter(((_, size)) => size > 0).map(((heading, _)) => "{heading}")
+
+  expect (bodies.get("New and abolished units") else "") == unmatched
   expect (bodies.get("Changes of kind") else "") == kinds
   expect bodies.has("Changes of name") == not renamings.is_empty()
   if not renamings.is_empty() {
@@ -322,6 +334,17 @@ pub fn expect_comparison(
       "{verb}, claimed by {quoted(now.claimants(cell))}"
     }))
   }
+}
+
+fn unmatched_lines(own: Drawing, other: Drawing, word: Str) -> Text {
+  var lines = ""
+  for unit in own.units {
+    if other.units.all(there => there.name != unit.name) {
+      lines.add("\"{unit.name}\": {word} ({unit.kind})\n")
+    }
+  }
+
+  lines
 }
 
 fn kind_lines(before: Drawing, after: Drawing) -> Text {
