@@ -22,6 +22,7 @@
 12. `--walls` never changes who claims any space, who its neighbors are, or any transfer.
 13. A unit that's renamed with `--renamed` never gains or loses space merely because of its new name.
 14. Every renaming that's applied is listed in the report.
+15. Every new or abolished unit is listed with its kind, and no other unit is.
 
 ## Other rules
 - Unassigned space is one pocket where it's joined by faces, and not where it meets only at an edge.

@@ -112,6 +112,18 @@ of 100,000. It takes about three times as long if each flat is drawn as four roo
 small that the walls are pockets. A large CM is slow under a hipped slope that has a pocket above
 it: with 3,000 steps, `check` takes 1 second at 30, and 13 at 200.
 
+## New and abolished units
+
+If a unit is in only one version, `compare` gives its kind, since that decides whose consent is
+needed. Abolished units come first, and each group is in its own plan's order:
+
+    New and abolished units
+      "Laundry": abolished (common)
+      "Flat 2": new (apartment)
+
+The section follows any changes to the building alone, and comes before any changes of kind.
+Renamings apply first, so a renamed unit is neither new nor abolished.
+
 ## Renamed units
 
 To `compare`, a unit with a new name is a new unit, and all of its space is a transfer. To follow it
@@ -181,6 +193,8 @@ into the report are only tested.
   face with its space in either version.
 - What each unit keeps, gains and loses are true counts, and the changes of kind are exactly those
   between the plans.
+- The units that are found to be new or abolished are exactly those whose names the other plan
+  doesn't have. That each is printed, with the right word and kind, is only tested.
 
 **With `--walls`**
 - The pockets are exactly the space that lies in a wholly unassigned cube with edges of CM + 1. The

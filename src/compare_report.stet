@@ -3,7 +3,7 @@ import ./affected { Affected }
 import ./affected_across
 import ./amendment { Amendment, Difference, KindChange, is_only_redrawn }
 import ./inspection { Thickness }
-import ./plan { Plan }
+import ./plan { Plan, Unit }
 import ./renaming { Renaming }
 import ./wording { columns, cubic_meters, finding, holder, section }
 
@@ -50,6 +50,12 @@ pub fn write(amendment: Amendment, renamings: [Renaming], walls: Thickness?) -> 
     sections.push(
       section("Changes to the building alone", building_changes.map(building_line).join(""))
     )
+  }
+
+  unmatched = unit_lines(amendment.before.units_not_in(amendment.after), "abolished")
+    + unit_lines(amendment.after.units_not_in(amendment.before), "new")
+  if not unmatched.is_empty() {
+    sections.push(section("New and abolished units", unmatched.join("\n")))
   }
 
   if not kind_changes.is_empty() {
@@ -120,6 +126,10 @@ fn building_line(difference: Difference) -> Text {
   now = difference.change.after
   verb = if now.is_inside { "Added" } else { "Removed" }
   finding("{verb}, claimed by {wording.names(now.names())}", difference.boxes)
+}
+
+fn unit_lines(units: [Unit], fate: Str) -> List<Text> {
+  units.map(unit => "{wording.name(unit.name)}: {fate} ({unit.kind.name})")
 }
 
 fn kind_line(change: KindChange) -> Text {

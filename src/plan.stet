@@ -27,6 +27,17 @@ pub spec fn Plan.is_claimed(self, cube: Cube) -> Bool {
 
 pub spec fn Plan.has_distinct_names(self) -> Bool { @units.all_distinct(unit => unit.name) }
 
+// The units whose names the other plan doesn't have, in this plan's order.
+pub fn Plan.units_not_in(self, other: Plan) -> List<Unit> {
+  claim every unit: Unit {
+    result.has(unit)
+      == (@units.has(unit) and every there in other.units { there.name != unit.name })
+  }
+
+  names = Set.of(other.units.map(unit => unit.name))
+  @units.filter(unit => not names.has(unit.name))
+}
+
 // What a box in a plan belongs to.
 pub type Label = building | unit(Text)
 
