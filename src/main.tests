@@ -1133,3 +1133,23 @@ test "abolished and then new units come in their plans' orders, between the othe
     }
   })
 }
+
+test "a second --walls can't pass a gap of a meter" with scenarios {
+  with_plans(() => {
+    flats = [unit_json("Flat 1", room(0, 400)), unit_json("Flat 2", room(500, 900))]
+    write_file("plan", plan_json(room(0, 900), flats))
+    refused = run_command(
+      each("check --walls 30 plan --walls 200", "compare --walls 30 --walls 30 plan plan")
+    )
+    expect refused.exit_code == 2 and refused.stdout.is_empty()
+    expect refused.stderr.starts_with("register: --walls")
+  })
+}
+
+test "every command refuses a repeated --walls, however it's written" with scenarios {
+  with_plans(() => {
+    command = each("check amended", "boxes amended", "compare amended amended")
+    expect run_command("{command} --walls 30 {each("--walls 30", "--walls 200", "--walls=1")}")
+      == CommandResult { exit_code: 2, stderr: "register: --walls was given twice (see --help)\n" }
+  })
+}
