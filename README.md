@@ -23,6 +23,7 @@ A command ends with 2 if a plan or the command line is wrong, with 3 if its outp
 written, with 141 if a pipe's reader went away, and otherwise with 0.
 
 Each command takes `--walls CM`, for [a plan that leaves room for walls](#walls-and-slabs).
+A second `--walls` is refused, even with the same value.
 `compare` also takes `--renamed OLD=NEW`, for [a unit that has a new name](#renamed-units).
 
 In a table of areas, Floor and Ceiling are those of the unit in the first column.

@@ -166,7 +166,7 @@ fn main() -> u8 {
 
   claim if run failed _ { result == 2 }
 
-  command = cli.read<Command>("register") catch e { return cli.report(e) }
+  command = cli.read<Command>("register", reject_repeats: true) catch e { return cli.report(e) }
   report = run(command) catch e { return complain(:bad_input, e.message) }
   io.with_stdout(print => print(report.text)) catch e {
     return complain(:lost_output, "the output is incomplete: {e}")
