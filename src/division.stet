@@ -1,6 +1,5 @@
 // Divides overlapping, labeled boxes into cells that don't overlap. Space is cut in two, again and
 // again, until no box has a face inside a part.
-import ./measure
 import ./space { Axis, Box, Coordinate, Cube, takes_in }
 import ./tidy
 
@@ -28,35 +27,6 @@ pub fn divide<L: Key + Copy + Owned>(pieces: [Piece<L>]) -> List<Cell<L>> {
   }
 
   divide_within(space.everywhere(), Set<L>(), simplified(pieces) else pieces)
-}
-
-pub spec fn any_covers<L: Key>(pieces: [Piece<L>], cube: Cube) -> Bool {
-  any piece in pieces { piece.box.has(cube) }
-}
-
-// Divides the part of `region` that no piece covers. The labels affect only the speed: they say
-// which pieces are simplified together.
-pub fn uncovered<L: Key + Copy + Owned>(region: Box, pieces: [Piece<L>]) -> List<Box> {
-  claim every cube: Cube {
-    result.count(box => box.has(cube)) == Int(region.has(cube) and not any_covers(pieces, cube))
-  }
-
-  cells = divide_within(region, Set<Bool>(), as_one(pieces))
-  proof measure.selection_adds_up(
-    cells,
-    cell => cell.box,
-    cell => not cell.labels.has(true),
-    cube => region.has(cube) and not any_covers(pieces, cube),
-  )
-  cells.filter(cell => not cell.labels.has(true)).map(cell => cell.box)
-}
-
-// Gives all the pieces one label, so that no cut is made where two of them overlap.
-fn as_one<L: Key + Copy + Owned>(pieces: [Piece<L>]) -> List<Piece<Bool>> {
-  claim every cube: Cube { covers(result, true, cube) == any_covers(pieces, cube) }
-
-  simple = simplified(pieces) else copy pieces
-  simple.map(piece => Piece { label: true, box: piece.box })
 }
 
 // Redraws each label's space, so that the work doesn't depend on how it was drawn. Thousands of a

@@ -1,5 +1,5 @@
 // Divides a building's unassigned space into walls and pockets.
-import ./division { Piece, any_covers }
+import ./cover
 import ./measure
 import ./plan { Holding, Plan }
 import ./register { Region, Register }
@@ -94,7 +94,6 @@ fn walls_and_pockets(plan: Plan, thickest: Thickness) -> (List<Box>, List<Box>) 
 
   obstacles = obstacles_in(plan)
   pockets = tidy.redraw(rooms_between(obstacles, thickest))
-  in_pockets = pockets.map(box => Piece { label: Obstacle.pocket(box), box })
 
   // These steps spare the prover a long search.
   prove every corner: Cube {
@@ -102,9 +101,8 @@ fn walls_and_pockets(plan: Plan, thickest: Thickness) -> (List<Box>, List<Box>) 
   }
 
   prove every cube: Cube { takes_in(pockets, cube) == is_pocket(plan, thickest, cube) }
-  prove every cube: Cube { any_covers(in_pockets, cube) == takes_in(pockets, cube) }
 
-  (division.uncovered(space.everywhere(), obstacles + in_pockets), pockets)
+  (cover.uncovered(space.everywhere(), obstacles + pockets), pockets)
 }
 
 // Each unassigned cube is wall or pocket, and not both, and no other cube is either.
@@ -167,50 +165,35 @@ fn unassigned_region(boxes: [Box], is_wall: Bool) -> List<Region> {
   [Region { holding: nobody, boxes: tidy.redraw(boxes), is_wall }]
 }
 
-// What there is in place of a wall. Each box of the pockets has its own label, since they're tidy
-// already, and to simplify them together would take as long again.
-type Obstacle = outdoors | unit(Text) | pocket(Box)
-
-fn labeled(boxes: [Box], label: Obstacle) -> List<Piece<Obstacle>> {
-  claim every cube: Cube { any_covers(result, cube) == takes_in(boxes, cube) }
-
-  boxes.map(box => Piece { label, box })
-}
-
 // All the space that isn't unassigned.
-fn obstacles_in(plan: Plan) -> List<Piece<Obstacle>> {
+fn obstacles_in(plan: Plan) -> List<Box> {
   claim every cube: Cube {
     plan.has_status(cube, :unassigned)
-      == (space.everywhere().has(cube) and not any_covers(result, cube))
+      == (space.everywhere().has(cube) and not takes_in(result, cube))
   }
 
-  building = plan.building.map(box => Piece { label: true, box })
-  outdoors = division.uncovered(space.everywhere(), building)
-  claimed = plan.units.flat_map(unit => unit.boxes.map(box => Piece {
-    label: Obstacle.unit(unit.name),
-    box,
-  }))
-
-  prove every cube: Cube { any_covers(claimed, cube) == plan.is_claimed(cube) } by {
+  outdoors = cover.uncovered(space.everywhere(), plan.building)
+  claimed = plan.units.flat_map(unit => unit.boxes)
+  prove every cube: Cube { takes_in(claimed, cube) == plan.is_claimed(cube) } by {
     prove every unit in plan.units {
       if takes_in(unit.boxes, cube) { plan.gives(unit.name, cube) }
     }
   }
 
-  labeled(outdoors, :outdoors) + claimed
+  outdoors + claimed
 }
 
-spec fn fits_between(obstacles: [Piece<Obstacle>], corner: Cube, thickest: Int) -> Bool {
+spec fn fits_between(obstacles: [Box], corner: Cube, thickest: Int) -> Bool {
   every cube: Cube {
     if is_in_block(corner, thickest, cube) {
-      space.everywhere().has(cube) and not any_covers(obstacles, cube)
+      space.everywhere().has(cube) and not takes_in(obstacles, cube)
     }
   }
 }
 
 // The space of all the blocks that fit between the obstacles, as boxes that may overlap. A block
 // fits unless its lowest corner is in an obstacle, or up to `thickest` before one.
-fn rooms_between(obstacles: [Piece<Obstacle>], thickest: Thickness) -> List<Box> {
+fn rooms_between(obstacles: [Box], thickest: Thickness) -> List<Box> {
   claim every cube: Cube {
     takes_in(result, cube) == any corner: Cube {
       is_in_block(corner, thickest, cube) and fits_between(obstacles, corner, thickest)
@@ -218,10 +201,9 @@ fn rooms_between(obstacles: [Piece<Obstacle>], thickest: Thickness) -> List<Box>
   }
 
   span = Span { low: -reach, high: reach - thickest }
-  blocked =
-    obstacles.map(piece => Piece { ..piece, box: corners_of_blocks_in(piece.box, thickest) })
+  blocked = obstacles.map(box => corners_of_blocks_in(box, thickest))
   within = Box { x: span, y: span, z: span }
-  corners = division.uncovered(within, blocked)
+  corners = cover.uncovered(within, blocked)
   prove every corner: Cube {
     takes_in(corners, corner) == fits_between(obstacles, corner, thickest)
   } by {
