@@ -140,3 +140,20 @@ pub fn Box.split(self, axis: Axis, at: Coordinate) -> (Box, Box) {
   span = @along(axis)
   (@with_span(axis, Span { ..span, high: at }), @with_span(axis, Span { ..span, low: at }))
 }
+
+fn Span.grown_to_hold(self, other: Span) -> Span {
+  Span { low: min(@low, other.low), high: max(@high, other.high) }
+}
+
+pub fn Box.grown_to_hold(self, other: Box) -> Box {
+  Box { x: @x.grown_to_hold(other.x), y: @y.grown_to_hold(other.y), z: @z.grown_to_hold(other.z) }
+}
+
+// The smallest box that holds all of these, if there are any.
+pub fn bounds(boxes: [Box]) -> Box? {
+  claim every box in boxes { result is some(all) and all.encloses(box) }
+
+  var all = try boxes.first()
+  for box in boxes { all = all.grown_to_hold(box) }
+  all
+}
