@@ -1,7 +1,8 @@
 // Divides overlapping, labeled boxes into cells that don't overlap. Space is cut in two, again and
-// again, until no box has a face inside a part.
+// again, until no label's space has a face inside a part.
+import ./cuts { Cuts }
+import ./shape { Shape }
 import ./space { Axis, Box, Coordinate, Cube, takes_in }
-import ./tidy
 
 pub data Piece<L> { label: L, box: Box }
 
@@ -26,31 +27,32 @@ pub fn divide<L: Key + Copy + Owned>(pieces: [Piece<L>]) -> List<Cell<L>> {
     }
   }
 
-  divide_within(space.everywhere(), Set<L>(), simplified(pieces) else pieces)
+  divide_within(space.everywhere(), Set<L>(), extents_of(pieces))
 }
 
-// Redraws each label's space, so that the work doesn't depend on how it was drawn. Thousands of a
-// label's boxes may overlap, and one label's upright bands would cut another's flat layers into a
-// cell for each pair. To redraw only some labels could bring that about, so it's all or none.
-fn simplified<L: Key + Copy + Owned>(pieces: [Piece<L>]) -> List<Piece<L>>? {
-  claim if result is some(simple) {
-    every cube: Cube {
-      every label: L { covers(simple, label, cube) == covers(pieces, label, cube) }
-    }
+// A label's space, or the part of it that's in some region.
+data Extent<L> { label: L, shape: Shape }
+
+spec fn reaches<L: Key>(extents: [Extent<L>], label: L, cube: Cube) -> Bool {
+  any extent in extents { extent.label == label and extent.shape.has(cube) }
+}
+
+fn extents_of<L: Key + Copy + Owned>(pieces: [Piece<L>]) -> List<Extent<L>> {
+  claim every cube: Cube {
+    every label: L { reaches(result, label, cube) == covers(pieces, label, cube) }
   }
 
   by_label = pieces.group_by(piece => piece.label)
-  var done = List<Piece<L>>()
+  var done = List<Extent<L>>()
   for label, alike in by_label {
     invariant every cube: Cube {
       every other: L {
-        covers(done, other, cube) == (covers(pieces, other, cube) and not _rest.has(other))
+        reaches(done, other, cube) == (covers(pieces, other, cube) and not _rest.has(other))
       }
     }
 
-    boxes = try tidy.simplify(alike.map(piece => piece.box))
     proof group_has_its_space(pieces, label, alike)
-    add_pieces(edit done, label, boxes)
+    done.push(Extent { label, shape: Shape(alike.map(piece => piece.box)) })
   }
 
   done
@@ -68,92 +70,120 @@ proof fn group_has_its_space<L: Key + Copy + Owned>(
   }
 }
 
-fn add_pieces<L: Key + Copy + Owned>(edit pieces: List<Piece<L>>, label: L, boxes: [Box]) {
-  claim every cube: Cube {
-    every other: L {
-      covers(pieces, other, cube)
-        == (covers(old pieces, other, cube) or (other == label and takes_in(boxes, cube)))
+// Each cube of the region is in just one cell, which has the settled labels and those that reach
+// it.
+spec fn divide_up<L: Key>(
+  cells: [Cell<L>],
+  region: Box,
+  settled: Set<L>,
+  extents: [Extent<L>],
+) -> Bool {
+  (every cube: Cube {
+    cells.count(cell => cell.box.has(cube)) == Int(region.has(cube))
+  })
+    and every cell in cells {
+      every cube: Cube {
+        every label: L {
+          if cell.box.has(cube) {
+            region.has(cube)
+              and cell.labels.has(label) == (settled.has(label) or reaches(extents, label, cube))
+          }
+        }
+      }
     }
-  }
-
-  pieces.append(boxes.map(box => Piece { label, box }))
 }
 
 // `settled` has the labels that are already known to cover all of `region`.
 fn divide_within<L: Key + Copy + Owned>(
   region: Box,
   settled: Set<L>,
-  pieces: [Piece<L>],
+  take extents: List<Extent<L>>,
 ) -> List<Cell<L>> {
-  claim every cube: Cube {
-    result.count(cell => cell.box.has(cube)) == if region.has(cube) { 1 } else { 0 }
-  }
+  claim divide_up(result, region, settled, old extents)
 
-  claim every cell in result {
-    every cube: Cube {
-      every label: L {
-        if cell.box.has(cube) {
-          region.has(cube)
-            and cell.labels.has(label) == (settled.has(label) or covers(pieces, label, cube))
-        }
-      }
-    }
-  }
-
-  (labels, undecided) = narrow(region, settled, pieces)
+  (labels, undecided) = narrow(region, settled, extents)
   if undecided.is_empty() { return [Cell { box: region, labels }] }
 
-  cut = best_cut(region, undecided.map(piece => piece.box))
-  (lower, upper) = region.split(cut.axis, cut.at)
-  divide_within(lower, labels, undecided) + divide_within(upper, labels, undecided)
+  Cuts { axis, places } =
+    cuts.choose(region, along => undecided.flat_map(extent => extent.shape.edges(along)))
+  divide_at(region, labels, undecided, axis, places)
 }
 
-// Settles the labels of the pieces that cover all of `region`, and returns the pieces that still
-// matter there.
+fn divide_at<L: Key + Copy + Owned>(
+  region: Box,
+  settled: Set<L>,
+  take extents: List<Extent<L>>,
+  axis: Axis,
+  places: [Coordinate],
+) -> List<Cell<L>> {
+  claim divide_up(result, region, settled, old extents)
+
+  middle = places.size / 2
+  at = places.get(middle) else return divide_within(region, settled, extents)
+  (lower, upper) = region.split(axis, at)
+  (below, above) = split_all(extents, axis, at)
+  divide_at(lower, settled, below, axis, places[..middle])
+    + divide_at(upper, settled, above, axis, places[middle + 1..])
+}
+
+// Settles the labels that cover all of `region`, and returns the extents that cover part of it.
 fn narrow<L: Key + Copy + Owned>(
   region: Box,
   settled: Set<L>,
-  pieces: [Piece<L>],
-) -> (Set<L>, List<Piece<L>>) {
+  take extents: List<Extent<L>>,
+) -> (Set<L>, List<Extent<L>>) {
   claim every cube: Cube {
     every label: L {
       if region.has(cube) {
-        (result.0.has(label) or covers(result.1, label, cube))
-          == (settled.has(label) or covers(pieces, label, cube))
+        (result.0.has(label) or reaches(result.1, label, cube))
+          == (settled.has(label) or reaches(old extents, label, cube))
       }
     }
   }
 
   var labels = copy settled
-  for piece in pieces {
-    if piece.box.encloses(region) { labels.add(piece.label) }
+  for extent in extents {
+    if extent.shape.fills(region) == true { labels.add(extent.label) }
   }
 
-  undecided = pieces.filter(piece => piece.box.overlaps(region) and not labels.has(piece.label))
-  (labels, undecided)
+  extents.retain(extent => extent.shape.fills(region) is none)
+  (labels, extents)
 }
 
-// `cost` is the sum of the squares of the numbers of boxes on the two sides. That favors an even
-// cut, unless it goes through many boxes, as a cut through the middle of nested ones does.
-data Cut { axis: Axis, at: Coordinate, cost: Int }
+fn split_all<L: Key + Copy + Owned>(
+  take extents: List<Extent<L>>,
+  axis: Axis,
+  at: Coordinate,
+) -> (List<Extent<L>>, List<Extent<L>>) {
+  claim are_halves(result.0, result.1, old extents, axis, at)
 
-// The choice of cut affects only the speed, and the number of cells.
-fn best_cut(region: Box, boxes: [Box]) -> Cut {
-  cuts = Axis.all.filter_map(axis => best_cut_along(region, boxes, axis))
-  cuts.min_by(cut => cut.cost) else panic("a box that covers part of a region has a face inside it")
+  var below = List<Extent<L>>(), above = List<Extent<L>>()
+  for index, Extent { label, shape: whole } in take extents {
+    invariant are_halves(below, above, (old extents)[..index], axis, at)
+
+    (lower, upper) = whole.split(axis, at)
+    if not lower.is_empty() { below.push(Extent { label, shape: lower }) }
+    if not upper.is_empty() { above.push(Extent { label, shape: upper }) }
+  }
+
+  (below, above)
 }
 
-fn best_cut_along(region: Box, boxes: [Box], axis: Axis) -> Cut? {
-  lows = boxes.map(box => box.along(axis).low).sorted()
-  highs = boxes.map(box => box.along(axis).high).sorted()
-  var faces = (lows + highs).filter(at => region.along(axis).straddles(at))
-  faces.dedup()
-
-  cuts = faces.map(at => {
-    below = lows.partition_point(low => low < at)
-    above = highs.size - highs.partition_point(high => high <= at)
-    Cut { axis, at, cost: below * below + above * above }
-  })
-
-  cuts.min_by(cut => cut.cost)
+spec fn are_halves<L: Key>(
+  below: [Extent<L>],
+  above: [Extent<L>],
+  whole: [Extent<L>],
+  axis: Axis,
+  at: Int,
+) -> Bool {
+  every cube: Cube {
+    every label: L {
+      reaches(whole, label, cube)
+        == if cube.along(axis) < at {
+          reaches(below, label, cube)
+        } else {
+          reaches(above, label, cube)
+        }
+    }
+  }
 }

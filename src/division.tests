@@ -43,11 +43,32 @@ test "the cells don't depend on how each label's space is drawn" (drawn: List<(C
   expect divide(crumbs) == divide(whole)
 }
 
-test "bands that can't be simplified aren't cut up by those that can" {
+test "a wedge under a roof isn't cut into a cell for each pair of steps" {
   steps = 300
   roof = List.filled_by(steps, step => box(step, step + 1, 0, steps, 0, step + 1))
   wedge = List.filled_by(steps, step => box(step, step + 1, 0, steps - step, 0, step + 1))
   expect divide(colored(:red, roof) + colored(:blue, wedge))
       .count(cell => not cell.labels.is_empty())
     <= 2 * steps
+}
+
+test "a staggered terrace makes a cell for each layer of each house, either way round" {
+  is_swapped = each(false, true)
+  var pieces = List<Piece<Int>>()
+  for house in 0..20 {
+    for step in 0..50 {
+      drawn = box(
+        600 * house,
+        600 * house + 600,
+        5 * house + step,
+        5 * house + 1000 - step,
+        step,
+        step + 1,
+      )
+      layer = if is_swapped { Box { ..drawn, x: drawn.y, y: drawn.x } } else { drawn }
+      pieces.extend([Piece { label: house, box: layer }, Piece { label: -1, box: layer }])
+    }
+  }
+
+  expect divide(pieces).count(cell => not cell.labels.is_empty()) == 20 * 50
 }

@@ -1,4 +1,4 @@
-// Redraws a space with few boxes, for people to read, and so that it divides quickly.
+// Redraws a space with few boxes, for people to read.
 import ./space { Box, Cube, Span, takes_in }
 import ./sweep { present_at }
 
@@ -19,16 +19,6 @@ pub fn redraw(boxes: [Box]) -> List<Box> {
   claim fill_once(result, boxes)
 
   swept_by_halves(boxes) else swept_upward(boxes)
-}
-
-// Redraws boxes that come in any order, or returns none if that would make far more of them.
-pub fn simplify(boxes: [Box]) -> List<Box>? {
-  claim if result is some(simple) {
-    every cube: Cube { takes_in(simple, cube) == takes_in(boxes, cube) }
-  }
-
-  // In this order, the steps of a slope are next to those that they can be joined to.
-  swept_by_halves(boxes.sorted_by(box => (box.z.low, box.z.high)))
 }
 
 // A sweep looks at a box again at every floor and ceiling that it passes. Under a slope that's

@@ -21,15 +21,14 @@ test "the same space is filled once, however it was drawn" (drawn: List<SmallBox
 
 const steps = 2 * batch_size
 
-test "a slope that's drawn in bands or by its contours is simplified to layers" {
+test "a slope that's drawn in bands or by its contours is redrawn as layers" {
   bands = List.filled_by(steps, step => box(step, step + 1, 0, 9, 0, step + 1))
   contours = List.filled_by(steps, step => box(step, steps, 0, 9, 0, step + 1))
-  expect simplify(each(bands, contours, bands.reversed() + contours))
+  expect redraw(each(bands, contours, bands.reversed() + contours))
     == List.filled_by(steps, step => box(step, steps, 0, 9, step, step + 1))
 }
 
-test "a diagonal wall under a slope isn't simplified, but can still be redrawn" {
+test "a diagonal wall under a slope has a box for each pair of steps that meet" {
   bands = List.filled_by(steps, step => box(step, step + 1, 0, steps - step, 0, step + 1))
-  expect simplify(bands) is none
   expect redraw(bands).size == steps * (steps + 1) / 2
 }
