@@ -157,3 +157,10 @@ pub fn bounds(boxes: [Box]) -> Box? {
   for box in boxes { all = all.grown_to_hold(box) }
   all
 }
+
+fn Span.touches(self, other: Span) -> Bool { @low <= other.high and other.low <= @high }
+
+// They overlap or meet, if only at a corner.
+pub fn Box.touches(self, other: Box) -> Bool {
+  @x.touches(other.x) and @y.touches(other.y) and @z.touches(other.z)
+}
