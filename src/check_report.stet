@@ -5,13 +5,12 @@ import ./inspection { Inspection, Thickness }
 import ./neighbors
 import ./plan { Status }
 import ./pockets
-import ./register { Region, Register }
+import ./register { Register }
 import ./volumes { Volumes }
 import ./wording { columns, cubic_meters, finding, section }
 
 pub fn write(inspection: Inspection, totals: Volumes) -> Text {
   register = inspection.register
-  regions = register.claimed_regions()
   var sections: List<Text> = [section("Volumes (m³)", building_table(totals))]
   if inspection.thickest is some(thickest) {
     sections.push(section("Unassigned space (m³)", unassigned_table(totals, thickest)))
@@ -19,9 +18,9 @@ pub fn write(inspection: Inspection, totals: Volumes) -> Text {
 
   sections += [
     section("Units (m³)", unit_table(register)),
-    section("Double claims", claims_with(regions, :disputed)),
+    section("Double claims", claims_with(register, :disputed)),
     section("Unassigned pockets", pocket_list(inspection)),
-    section("Claims outside the building", claims_with(regions, :outside)),
+    section("Claims outside the building", claims_with(register, :outside)),
     section("Shared walls and floors (m²)", border_table(register)),
   ]
   if inspection.thickest is some(thickest) {
@@ -67,9 +66,8 @@ fn unit_table(register: Register) -> Text {
   columns(header, rows, [:left, :left, :right, :right, :right])
 }
 
-fn claims_with(regions: [Region], status: Status) -> Text {
-  regions
-    .filter(region => region.holding.status() == status)
+fn claims_with(register: Register, status: Status) -> Text {
+  register.regions(status)
     .map(region => finding(wording.names(region.holding.names()), region.boxes))
     .join("")
 }

@@ -1,6 +1,5 @@
 // Divides a building's unassigned space into walls and pockets.
 import ./cover
-import ./measure
 import ./plan { Holding, Plan }
 import ./register { Region, Register }
 import ./space { Box, Cube, Span, reach, takes_in }
@@ -74,13 +73,7 @@ fn unassigned_boxes(register: Register) -> List<Box> {
     result.count(box => box.has(cube)) == Int(register.plan.has_status(cube, :unassigned))
   }
 
-  proof measure.selection_adds_up(
-    register.lots,
-    lot => lot.box,
-    lot => lot.holding.status() == :unassigned,
-    cube => register.plan.has_status(cube, :unassigned),
-  )
-  register.lots.filter(lot => lot.holding.status() == :unassigned).map(lot => lot.box)
+  register.lots_with(:unassigned).map(lot => lot.box)
 }
 
 fn walls_and_pockets(plan: Plan, thickest: Thickness) -> (List<Box>, List<Box>) {
@@ -133,7 +126,8 @@ pub fn Inspection.regions(self) -> List<Region> {
     }
   }
 
-  claimed = @register.claimed_regions()
+  claimed =
+    @register.regions(:singly_claimed) + @register.regions(:disputed) + @register.regions(:outside)
   walls = unassigned_region(@walls, is_wall: true)
   pockets = unassigned_region(@pockets, is_wall: false)
   prove every cube: Cube { takes_in(@walls, cube) == is_wall(plan, @thickest, cube) }

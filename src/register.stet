@@ -1,7 +1,7 @@
 // Says who claims each part of a building.
 import ./division
 import ./measure
-import ./plan { Holding, Plan }
+import ./plan { Holding, Plan, Status }
 import ./space { Box, Cube, takes_in }
 import ./tidy
 
@@ -74,14 +74,31 @@ pub fn Register.claimed_lots(self) -> List<Lot> {
   @lots.filter(lot => not lot.holding.claimants.is_empty())
 }
 
+pub fn Register.lots_with(self, status: Status) -> List<Lot> {
+  claim every cube: Cube {
+    result.count(lot => lot.box.has(cube)) == Int(@plan.has_status(cube, status))
+  }
+
+  claim every lot in result { @lots.has(lot) and lot.holding.status() == status }
+
+  proof measure.selection_adds_up(
+    @lots,
+    lot => lot.box,
+    lot => lot.holding.status() == status,
+    cube => @plan.has_status(cube, status),
+  )
+  @lots.filter(lot => lot.holding.status() == status)
+}
+
 // All the space that has one holding. Unassigned space makes two regions, if some of it is wall.
 pub data Region { holding: Holding, boxes: List<Box>, is_wall: Bool = false }
 
 // The regions and their boxes are lowest first, and don't depend on how the plan was drawn.
-pub fn Register.claimed_regions(self) -> List<Region> {
-  // Whatever is claimed is in exactly one box, and nothing else is in any.
+pub fn Register.regions(self, status: Status) -> List<Region> {
+  // Whatever has the status is in exactly one box, and nothing else is in any.
   claim every cube: Cube {
-    result.sum(region => region.boxes.count(box => box.has(cube))) == Int(@plan.is_claimed(cube))
+    result.sum(region => region.boxes.count(box => box.has(cube)))
+      == Int(@plan.has_status(cube, status))
   }
 
   // A region has some space, and names exactly the units that claim it.
@@ -89,12 +106,12 @@ pub fn Register.claimed_regions(self) -> List<Region> {
   claim every region in result {
     every cube: Cube {
       if takes_in(region.boxes, cube) {
-        region.holding.describes(@plan, cube) and @plan.is_claimed(cube)
+        region.holding.describes(@plan, cube) and @plan.has_status(cube, status)
       }
     }
   }
 
   tidy
-    .gather(@claimed_lots(), lot => lot.box, lot => lot.holding.key())
+    .gather(@lots_with(status), lot => lot.box, lot => lot.holding.key())
     .map(group => Region { holding: group.sample.holding, boxes: group.boxes })
 }
