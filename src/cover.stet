@@ -35,11 +35,19 @@ fn trimmed(region: Box, boxes: [Box], axis: Axis) -> Box? {
   var low = whole.low, high = whole.high
   slabs.sort_by_int(slab => slab.low)
   for slab in slabs {
+    invariant every cube: Cube {
+      if region.has(cube) and cube.along(axis) < low { takes_in(boxes, cube) }
+    }
+
     if slab.low <= low { low = max(low, slab.high) }
   }
 
   slabs.sort_by_int(slab => -slab.high)
   for slab in slabs {
+    invariant every cube: Cube {
+      if region.has(cube) and cube.along(axis) >= high { takes_in(boxes, cube) }
+    }
+
     if slab.high >= high { high = min(high, slab.low) }
   }
 

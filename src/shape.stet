@@ -64,12 +64,29 @@ pub fn Shape.split(take self, axis: Axis, at: Coordinate) -> (Shape, Shape) {
   }
 
   if @vertices.all(point => point.along(axis) >= at) { return (Shape { vertices: [] }, self) }
-  if @vertices.all(point => point.along(axis) <= at) { return (self, Shape { vertices: [] }) }
+  if @vertices.all(point => point.along(axis) <= at) {
+    prove every cube: Cube {
+      if cube.along(axis) >= at {
+        weight_at(@vertices, cube) == weight_at(@vertices, cube.moved(axis, reach))
+      }
+    }
+
+    return (self, Shape { vertices: [] })
+  }
 
   // Moved onto the cut, the other half's vertices cancel out, but for those of the cut face.
   lines = vertex.in_lines(@vertices, axis)
   lower = vertex.merged(lines.map(point => point.moved(axis, min(point.along(axis), at))))
   upper = vertex.merged(lines.map(point => point.moved(axis, max(point.along(axis), at))))
+  prove every cube: Cube {
+    weight_at(lower, cube)
+      == weight_at(lines, if cube.along(axis) < at { cube } else { cube.moved(axis, reach) })
+  }
+
+  prove every cube: Cube {
+    weight_at(upper, cube) == if cube.along(axis) < at { 0 } else { weight_at(lines, cube) }
+  }
+
   (Shape { vertices: lower }, Shape { vertices: upper })
 }
 
