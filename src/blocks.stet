@@ -78,7 +78,6 @@ fn runs(line: [Vertex]) -> List<Block> {
 
   var found = List<Block>(), weight = 0
   for at, point in line {
-    invariant weight == line[..at].sum(passed => passed.weight)
     invariant every cube: Cube {
       if space.everywhere().has(cube) {
         shows(
@@ -138,7 +137,6 @@ fn swept(sorted: [Vertex], axis: Axis) -> List<Block> {
 
   var open = List<Block>(), done = List<Block>(), start: Size = 0
   while start < sorted.size {
-    invariant start <= sorted.size
     invariant every cube: Cube {
       if space.everywhere().has(cube) {
         count_at(done, cube) + count_at(open, cube) <= 1

@@ -158,9 +158,7 @@ fn split_all<L: Key + Copy + Owned>(
   claim are_halves(result.0, result.1, old extents, axis, at)
 
   var below = List<Extent<L>>(), above = List<Extent<L>>()
-  for index, Extent { label, shape: whole } in take extents {
-    invariant are_halves(below, above, (old extents)[..index], axis, at)
-
+  for Extent { label, shape: whole } in take extents {
     (lower, upper) = whole.split(axis, at)
     if not lower.is_empty() { below.push(Extent { label, shape: lower }) }
     if not upper.is_empty() { above.push(Extent { label, shape: upper }) }

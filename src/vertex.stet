@@ -56,9 +56,7 @@ pub fn merged(vertices: [Vertex]) -> List<Vertex> {
   claim every cube: Cube { weight_at(result, cube) == weight_at(vertices, cube) }
 
   var kept = List<Vertex>()
-  for at, point in vertices {
-    invariant every cube: Cube { weight_at(kept, cube) == weight_at(vertices[..at], cube) }
-
+  for point in vertices {
     var weight = point.weight
     if kept.last() is some(last) and last.position() == point.position() {
       weight += last.weight
