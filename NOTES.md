@@ -1,9 +1,7 @@
 # Notes
 
 ## Open questions
-- Should `--renamed` accept a NEW that the earlier plan gives to another unit, which isn't renamed
-  itself? A flat that takes the number of one that's abolished is such a case. It's refused for now,
-  since the earlier plan would have two units of one name, and a merger would hide a transfer.
+None.
 
 ## Rules that must always hold
 1. Every cubic centimeter of the building is in exactly one box, and that box names exactly the
@@ -23,6 +21,8 @@
 13. A unit that's renamed with `--renamed` never gains or loses space merely because of its new name.
 14. Every renaming that's applied is listed in the report.
 15. Every new or abolished unit is listed with its kind, and no other unit is.
+16. Stepped roofs, annexes, hillsides, terraces and sloping floors take a few seconds and a few
+    hundred MB at most, either way round, unless the report itself has very many boxes.
 
 ## Other rules
 - Unassigned space is one pocket where it's joined by faces, and not where it meets only at an edge.
@@ -45,12 +45,13 @@
 - A name loses extra spaces and the other invisible characters that Unicode calls ignorable, and its
   accents are composed. One plan can't have names that differ only in case, by Unicode's default
   rules. Between versions, any other difference in a name, even of case, makes it a new unit, so its
-  space is reported as transferred, unless `--renamed` gives the new name.
+  space is reported as transferred and the old unit as abolished, unless `--renamed` gives the name.
 - A number may have a point and then only zeros. Any other fraction, or any exponent, is refused.
 - An outline is refused if it goes around some area twice, or around two areas in opposite
   directions. A repeated corner, or a spike with no width, is accepted and adds nothing.
 - An unknown or repeated field is refused. Only a plan's first mistake is reported.
-- The boxes that are printed depend only on the space, and not on how it was drawn.
+- The boxes that are printed depend only on the space, and not on how it was drawn. They're
+  joined as far as they can be along x, then y, then z.
 - CM is written as an integer, so `--walls 30.0` is refused, though a plan may have `30.0`.
 - A cube that makes a pocket lies wholly in the building, so an outer wall of CM or less is wall.
 - Two units that dispute both sides of a wall face each other from both sides, and both areas count.

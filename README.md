@@ -17,7 +17,7 @@ rounded.
 |-|-|-|
 | `check PLAN` | volumes, double claims, unassigned pockets, claims outside the building, and shared walls and floors ([example](examples/draft.check.txt)) | any space is disputed, unassigned, or claimed outside the building |
 | `boxes PLAN` | the building as exact boxes, and who claims each ([example](examples/draft.boxes.txt)) | |
-| `compare BEFORE AFTER` | transfers, what each unit gains and loses, and the affected neighbors ([example](examples/compare.txt)) | space changes hands, the building's extent changes, or a unit changes kind or is renamed |
+| `compare BEFORE AFTER` | transfers, what each unit gains and loses, the affected neighbors, and new and abolished units ([example](examples/compare.txt)) | space changes hands, the building's extent changes, or a unit changes kind or is renamed |
 
 A command ends with 2 if a plan or the command line is wrong, with 3 if its output couldn't be
 written, with 141 if a pipe's reader went away, and otherwise with 0.
@@ -63,12 +63,19 @@ the heights of its floor and its ceiling. This one has a flat on split levels, a
   alike, such as a Latin "A" and a Cyrillic "А", are different units, and there's no warning.
 - A name can't have a text-direction character (U+061C, U+200E, U+200F, U+202A to U+202E, or U+2066
   to U+2069), even as an escape, since one can make "Flat 12" look like "Flat 21". Hebrew and Arabic
-  names without them are accepted.
+  names without them are accepted. But some displays mirror a table row that has such a name, so
+  that its numbers stand under the wrong headings.
+- Names lose their other invisible characters, including Persian non-joiners and variation
+  selectors. So a report may write a name differently, and names that differ only in those are equal.
 
-`check` takes about 8 seconds on a tower of 100,000 flats. Units that overlap heavily cost more,
-since every different set of claimants is listed. A slope can be drawn in steps of 1 cm, as flat
-layers, upright bands or overlapping contours. But where a diagonal wall runs up into a slope, each
-step of one meets each step of the other, so use steps of about 10 cm there.
+`check` takes 3 to 9 seconds on a tower of 100,000 flats. Units that overlap heavily cost more,
+since every different set of claimants is listed, and so do thousands that lie in rings around one
+another. A slope can be drawn in steps of 1 cm, as flat layers, upright bands or overlapping
+contours. Each command takes at most 3 seconds and 200 MB on 9,800 flats on a hillside, or on a
+terrace of 100 houses with such roofs.
+
+A diagonal wall and a slope in one unit can print very many boxes, even where they never meet: up to
+one for each step of the wall and each step of the slope. So use steps of about 10 cm there.
 
 ## Walls and slabs
 
@@ -97,6 +104,10 @@ has a forgotten cupboard, which is the one pocket in its [report](examples/inner
 
 **A mistaken gap of CM or less passes as wall,** however long and high it is. So give the smallest
 CM that fits the building, and look at the Thinnest column, where a slip of 1 cm stands out.
+Thinnest doesn't show a slip that widens part of a wall.
+
+CM is measured along the axes. A 25 cm wall at 45° needs `--walls 36`, or the unit beyond it is
+missed.
 
 - Unassigned space is in a pocket wherever it lies in a wholly unassigned cube with edges of CM + 1.
   So a pocket takes in the walls around it, as far as such cubes reach. The rest is wall.
@@ -108,10 +119,10 @@ CM that fits the building, and look at the Thinnest column, where a slip of 1 cm
 - `compare` adds the units that a transfer's space faces, in a version in which that space is
   claimed, unless the transfer names them. An area that both versions give counts once.
 
-With the option, each command takes 1 to 3 seconds on a tower of 10,000 flats, and 15 to 30 on one
+With the option, each command takes about a second on a tower of 10,000 flats, and 7 to 10 on one
 of 100,000. It takes about three times as long if each flat is drawn as four rooms, or if CM is so
 small that the walls are pockets. A large CM is slow under a hipped slope that has a pocket above
-it: with 3,000 steps, `check` takes 1 second at 30, and 13 at 200.
+it: with 3,000 steps, `check` takes 1 second at 30, and 11 at 200.
 
 ## New and abolished units
 
@@ -149,6 +160,8 @@ names, so that wall is its only transfer. It ends with:
   NEW in the later one, they have to differ, and neither can be given twice. Nor can NEW be the name
   of another earlier unit, even in another case, unless that one is renamed too. So if a flat takes
   in its neighbor and that neighbor's name, leave the option out, and the space is a transfer.
+- Since a renaming can't take an abolished unit's name, when numbers close up after a merger, all
+  those flats show as transfers.
 
 ## What's proved, and what's tested
 
@@ -244,7 +257,9 @@ allowed, and are tried with and without `--walls` and `--renamed`. That covers w
 - that the names given to `--renamed` are the ones that are applied
 - that a valid file is accepted
 
-Decoding the JSON, reading CM and OLD=NEW, tidying names and the wording of errors are tested by
-examples, and speed on towers of 10,000 flats with and without walls, a renumbering of all of them,
-a diagonal wall with 100,000 corners and slopes with 3,000 steps. Arithmetic and indexes that the
-compiler can't prove safe are checked as the program runs, so a slip there stops it.
+Decoding the JSON, reading CM and OLD=NEW, refusing a second `--walls`, tidying names and the
+wording of errors are tested by examples. Speed is tested on towers of 10,000 flats with and without
+walls, a renumbering of all of them, a diagonal wall with 100,000 corners, slopes with 3,000 steps,
+a roof with an annex, a hillside, a staggered terrace, a sloping car park, and generated sites that
+mix such structures. Memory is only measured by hand. Arithmetic and indexes that the compiler can't
+prove safe are checked as the program runs, so a slip there stops it.

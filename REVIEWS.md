@@ -51,7 +51,7 @@ No wrong volume, area, name or exit code was found, but two kinds of plan cost f
 - a file cut short, doubled or linked, the program piped into itself, and a full or closed output
 - 10,000 flats in a row, a slab and an estate, turned and round blocks, ramps, roofs and a dome
 
-### Bugs
+### Bugs, both since fixed
 1. **A small annex makes a roof elsewhere take a minute, or 11 GB.** The plan has two units, and the
    building has the parts of both. Each part is a rectangle with floor 0.
    - The attic: for each i below 3,000, from `[i, i]` to `[8000 - i, 6000 - i]`, ceiling 300 + i.
@@ -72,13 +72,13 @@ No wrong volume, area, name or exit code was found, but two kinds of plan cost f
    and with z = 0 reports of the same length take 1 to 2 s. But `check --walls 30` took 64 to 76 s,
    and `boxes --walls 30` took 125 to 162 s. Even `boxes` without the option took 42 s.
 
-### Questions for the owner
-In each of these, the program does what the tickets or NOTES.md say.
+### Questions for the owner, all since answered
+These stay as they are, and README.md gives each limit.
 - **Should a diagonal wall count by its real thickness?** Two flats have a wall of 25 cm between
   them at 45°, which is 35 cm along an axis. `check --walls 30` passes it as wall and ends with 0, but
   doesn't find that they face each other, and `compare --walls 30` leaves out the flat beyond it. At
   that angle, a mistaken gap of up to 42 cm (60 along an axis) passes too, with no row to show it.
-- **Should a flat be able to take the number of one that's abolished?** This is NOTES.md's open
+- **Should a flat be able to take the number of one that's abolished?** This was NOTES.md's open
   question, and it reaches further than one flat. If Flat 1 takes in Flat 2, and all the later flats
   move down by one, none of them can be followed: "Flat 3=Flat 2" is refused, and without it so is
   "Flat 4=Flat 3", and so on. Each is then a transfer, as it was before there was a `--renamed`.
@@ -101,7 +101,7 @@ I tried:
 - a new survey that moves the faces of 10,000 flats, corridors that every flat claims, walls drawn as
   one common unit, vaults, lofts, car parks and terraces, many also with x and y swapped
 
-### Bug
+### Bug, since fixed
 1. **A terrace whose houses are set back by 5 cm takes minutes and gigabytes.** For each i below 100,
    a house is one unit, 6 by 10 m, with a gable roof in flat layers. For each k below 500, it has a
    part from `[600i, 5i + k]` to `[600i + 600, 5i + 1000 - k]`, with ceiling 600 + k and floor
@@ -118,8 +118,8 @@ I tried:
    apart. They and the building are drawn in bands, with ceiling 250 and a floor that drops from 0 by
    1 cm for each 50 along x. `check --walls 30` took 16 s and 860 MB, and 0.1 s with a level floor.
 
-### Questions for the owner
-None of these goes against the tickets or NOTES.md.
+### Questions for the owner, all since answered
+The owner chose to list new and abolished units and to refuse a second `--walls`. The rest stay.
 - **Should `compare` give the kind of a unit that's new or gone?** A common "Laundry" is replaced by
   "Flat 2". The transfer is listed, but the report is the same whether "Flat 2" is common or an
   apartment, so it doesn't show that common space became private. Under one name, it would.
