@@ -1,13 +1,12 @@
 // These tests run the real main on a simulated machine.
 import random
 import server/scenarios { CommandResult, run_command, start_command, write_file }
-import ./grid { Care, Drawing, Edit, Grid, Scale }
-import ./printed
+import ./end_to_end/commands { Revision, as_options, compare_with, no_transfers, with_plans }
+import ./end_to_end/grid { Care, Drawing, Grid, Scale }
+import ./end_to_end/plans { amended, draft, in_a_row, plan_json, room, unit_json }
+import ./end_to_end/printed
 import ./samples { box }
-import ./space { Box }
 
-const draft: Str = embed "../examples/draft.json"
-const amended: Str = embed "../examples/amended.json"
 const draft_boxes: Str = embed "../examples/draft.boxes.txt"
 const draft_check: Str = embed "../examples/draft.check.txt"
 const inner_faces: Str = embed "../examples/inner_faces.json"
@@ -16,22 +15,6 @@ const comparison: Str = embed "../examples/compare.txt"
 
 const empty_building =
   `{"building": [{"floor": 0, "ceiling": 3, "outline": [[0,0], [2,0], [2,2], [0,2]]}], "units": []}`
-
-// The names go into the JSON as they are, so they may have escapes.
-fn two_flats(left: Str, right: Str) -> Text {
-  """
-    \{"building": [\{"floor": 0, "ceiling": 300, "outline": [[0,0], [1000,0], [1000,600], [0,600]]}],
-     "units": [
-      \{"name": "{left}", "kind": "apartment", "parts": [
-        \{"floor": 0, "ceiling": 300, "outline": [[0,0], [400,0], [400,600], [0,600]]}]},
-      \{"name": "{right}", "kind": "apartment", "parts": [
-        \{"floor": 0, "ceiling": 300, "outline": [[400,0], [1000,0], [1000,600], [400,600]]}]}]}
-    """
-}
-
-fn with_plans(scene: fn()) {
-  scenarios.run(main, autostart: false, files: [("draft", draft), ("amended", amended)], scene)
-}
 
 test "boxes lists every box with its claimants" with scenarios {
   with_plans(() => {
@@ -92,12 +75,10 @@ test "compare ends with 0 if a plan is only redrawn" with scenarios {
 test "compare reports a change of kind or of the building, though nothing is transferred"
     with scenarios {
   with_plans(() => {
-    headings = ["Transfers", "Units that gain or lose space (m³)", "Affected neighbors (m²)"]
-    nothing = headings.map(heading => "{heading}\n  None\n\n").join("")
     write_file("sold", amended.replace("common", "apartment"))
     expect run_command("compare amended sold") == CommandResult {
       exit_code: 1,
-      stdout: "{nothing}Changes of kind\n  \"Stairs\": from common to apartment\n",
+      stdout: "{no_transfers}\nChanges of kind\n  \"Stairs\": from common to apartment\n",
     }
 
     write_file(
@@ -108,7 +89,8 @@ test "compare reports a change of kind or of the building, though nothing is tra
     expect run_command(command) == CommandResult {
       exit_code: 1,
       stdout: """
-        {nothing}Changes to the building alone
+        {no_transfers}
+        Changes to the building alone
           {verb}, claimed by nobody: 96.000000 m³
             x 0 to 1200, y 0 to 800, z 600 to 700
 
@@ -166,8 +148,8 @@ test "every command refuses an outline that crosses itself, and prints no report
 test "every command refuses flats whose numbers read backwards, and prints no report"
     with scenarios {
   with_plans(() => {
-    write_file("good", two_flats("Flat 12", "Flat 21"))
-    write_file("bad", two_flats("Flat \u{202E}12\u{202C}", "Flat \u{202E}21\u{202C}"))
+    write_file("good", in_a_row(["Flat 12", "Flat 21"]))
+    write_file("bad", in_a_row(["Flat \u{202E}12\u{202C}", "Flat \u{202E}21\u{202C}"]))
     expect run_command(each("compare good bad", "compare bad good", "check bad", "boxes bad"))
       == CommandResult {
         exit_code: 2,
@@ -178,13 +160,13 @@ test "every command refuses flats whose numbers read backwards, and prints no re
 
 test "an escaped text-direction character is refused too" with scenarios {
   with_plans(() => {
-    write_file("marks", two_flats("Flat 12", `Flat \u200f2\u200f1`))
+    write_file("marks", in_a_row(["Flat 12", `Flat \u200f2\u200f1`]))
     expect run_command("check marks") == CommandResult {
       exit_code: 2,
       stderr: "register: marks: unit 2: the name has a text-direction character (U+200F)\n",
     }
 
-    write_file("blank", two_flats(`\u061c\u2067`, "Flat 21"))
+    write_file("blank", in_a_row([`\u061c\u2067`, "Flat 21"]))
     expect run_command("boxes blank") == CommandResult {
       exit_code: 2,
       stderr: "register: blank: unit 1: the name has a text-direction character (U+061C)\n",
@@ -194,12 +176,12 @@ test "an escaped text-direction character is refused too" with scenarios {
 
 test "Hebrew and Arabic names are printed, without their invisible characters" with scenarios {
   with_plans(() => {
-    write_file("plan", two_flats("דירה 12", "شقة 2\u{200B}1"))
+    write_file("plan", in_a_row(["דירה 12", "شقة 2\u{200B}1"]))
     expect run_command("boxes plan") == CommandResult {
       stdout: """
-        x (cm)       y (cm)    z (cm)            m³  Claimed by
-        0 to 400     0 to 600  0 to 300   72.000000  "דירה 12"
-        400 to 1000  0 to 600  0 to 300  108.000000  "شقة 21"
+        x (cm)      y (cm)    z (cm)           m³  Claimed by
+        0 to 400    0 to 500  0 to 300  60.000000  "דירה 12"
+        400 to 800  0 to 500  0 to 300  60.000000  "شقة 21"
 
         """,
     }
@@ -307,25 +289,8 @@ test "check and boxes print what a generated plan says of each cell" (
   })
 }
 
-type Edits = List<Edit> where it.size <= 8
-
-test "compare prints what generated edits do to each cell" (
-  seed: u64,
-  scale: Scale,
-  care: Care,
-  edits: Edits,
-) with scenarios {
-  var rng = random.new(seed)
-  lines = Grid(edit rng, scale)
-  before = Drawing(edit rng, care)
-  var after = before.redrawn(edit rng)
-  for change in edits { after.amend(edit rng, change) }
-  with_plans(() => {
-    write_file("before", before.json(lines))
-    write_file("after", after.json(lines))
-    compared = run_command("compare before after")
-    printed.expect_comparison(compared.stdout, compared.exit_code, lines, before, after)
-  })
+test "compare prints what generated edits do to each cell" (revision: Revision) with scenarios {
+  revision.expect_compared()
 }
 
 test "a generated plan that's redrawn has the same boxes, and no transfer" (
@@ -391,24 +356,6 @@ test "a thickness that isn't a whole number from 1 to 200 ends the command with 
       expect run_command("{command} --walls {value}").exit_code == 0
     }
   })
-}
-
-fn parts_json(boxes: [Box]) -> Text {
-  parts = boxes.map((Box { x, y, z }) => {
-    corners = [(x.low, y.low), (x.high, y.low), (x.high, y.high), (x.low, y.high)]
-    outline = corners.map(corner => "[{corner.0}, {corner.1}]").join(", ")
-    "\{\"floor\": {z.low}, \"ceiling\": {z.high}, \"outline\": [{outline}]}"
-  })
-
-  "[{parts.join(", ")}]"
-}
-
-fn unit_json(name: Str, boxes: [Box], kind: Str = "apartment") -> Text {
-  "\{\"name\": \"{name}\", \"kind\": \"{kind}\", \"parts\": {parts_json(boxes)}}"
-}
-
-fn plan_json(building: [Box], units: [Text]) -> Text {
-  "\{\"building\": {parts_json(building)}, \"units\": [{units.join(", ")}]}"
 }
 
 const shell = box(0, 1080, 0, 660, 0, 600)
@@ -484,10 +431,9 @@ test "check --walls finds a forgotten cupboard, with the walls around it" with s
 
 test "with --walls 30, gaps of 1 and 30 cm are wall, and one of 31 cm is a pocket" with scenarios {
   with_plans(() => {
-    flats = [("A", 0), ("B", 330), ("C", 661), ("D", 962)].map(((name, left)) => unit_json(name, [
-      box(left, left + 300, 0, 500, 0, 300),
-    ]))
-    write_file("plan", plan_json([box(0, 1262, 0, 500, 0, 300)], flats))
+    lefts = [("A", 0), ("B", 330), ("C", 661), ("D", 962)]
+    flats = lefts.map(((name, left)) => unit_json(name, room(left, left + 300)))
+    write_file("plan", plan_json(room(0, 1262), flats))
     expect run_command("check --walls 30 plan") == CommandResult {
       exit_code: 1,
       stdout: """
@@ -715,24 +661,9 @@ test "with --walls, check and boxes print what a generated plan says of each cel
   })
 }
 
-test "compare --walls prints what generated edits do to each cell" (
-  seed: u64,
-  scale: Scale,
-  care: Care,
-  edits: Edits,
-) with scenarios {
-  var rng = random.new(seed)
-  lines = Grid(edit rng, scale)
-  before = Drawing(edit rng, care)
-  var after = before.redrawn(edit rng)
-  for change in edits { after.amend(edit rng, change) }
-  thickest = lines.any_thickness(edit rng)
-  with_plans(() => {
-    write_file("before", before.json(lines))
-    write_file("after", after.json(lines))
-    compared = run_command("compare --walls {thickest} before after")
-    printed.expect_comparison(compared.stdout, compared.exit_code, lines, before, after, thickest)
-  })
+test "compare --walls prints what generated edits do to each cell" (revision: Revision)
+    with scenarios {
+  revision.expect_compared(has_walls: true)
 }
 
 test "--walls changes no claim, neighbor or transfer in generated plans" (
@@ -754,45 +685,33 @@ test "--walls changes no claim, neighbor or transfer in generated plans" (
   })
 }
 
-// Flats side by side, each with its name and where it begins and ends.
-fn flats_in_a_row(flats: [(Str, Int, Int)]) -> Text {
-  plan_json([box(0, 1200, 0, 500, 0, 300)], flats.map(((name, left, right)) => unit_json(name, [
-    box(left, right, 0, 500, 0, 300),
-  ])))
-}
-
-fn three_flats(last: Str = "Flat 3") -> Text {
-  flats_in_a_row([("Flat 1", 0, 400), ("Flat 2", 400, 800), (last, 800, 1200)])
-}
-
-fn compare_with(options: Str, before: Str, after: Str) -> CommandResult {
-  write_file("before", before)
-  write_file("after", after)
-  run_command("compare {options} before after")
-}
+const three_flats = in_a_row(["Flat 1", "Flat 2", "Flat 3"])
+const with_apt_3 = in_a_row(["Flat 1", "Flat 2", "Apt 3"])
 
 // The result of a comparison that finds nothing but these changes of name.
 fn only_renamed(lines: [Str]) -> CommandResult {
-  headings = ["Transfers", "Units that gain or lose space (m³)", "Affected neighbors (m²)"]
-  nothing = headings.map(heading => "{heading}\n  None\n\n").join("")
   CommandResult {
     exit_code: 1,
-    stdout: "{nothing}Changes of name\n{lines.map(line => "  {line}\n").join("")}",
+    stdout: "{no_transfers}\nChanges of name\n{lines.map(line => "  {line}\n").join("")}",
   }
 }
 
 test "a change of name gives a full report and ends with 1, though nothing else differs"
     with scenarios {
   with_plans(() => {
-    expect compare_with("--renamed 'Flat 3=Apt 3'", three_flats(), three_flats("Apt 3"))
+    expect compare_with("--renamed 'Flat 3=Apt 3'", three_flats, with_apt_3)
       == only_renamed([`"Apt 3": formerly "Flat 3"`])
   })
 }
 
 test "a wall that moves between renamed flats is the only transfer" with scenarios {
   with_plans(() => {
-    after = flats_in_a_row([("West", 850, 1200), ("Middle", 400, 850), ("Flat 1", 0, 400)])
-    expect compare_with("--renamed 'Flat 2=Middle' --renamed 'Flat 3=West'", three_flats(), after)
+    after = plan_json(room(0, 1200), [
+      unit_json("West", room(850, 1200)),
+      unit_json("Middle", room(400, 850)),
+      unit_json("Flat 1", room(0, 400)),
+    ])
+    expect compare_with("--renamed 'Flat 2=Middle' --renamed 'Flat 3=West'", three_flats, after)
       == CommandResult {
         exit_code: 1,
         stdout: """
@@ -820,8 +739,8 @@ test "a wall that moves between renamed flats is the only transfer" with scenari
 test "two flats move up by one, whichever renaming comes first" with scenarios {
   with_plans(() => {
     (one, other) = ("--renamed 'Flat 1=Flat 2'", "--renamed 'Flat 2=Flat 3'")
-    before = flats_in_a_row([("Flat 1", 0, 400), ("Flat 2", 400, 1200)])
-    after = flats_in_a_row([("Flat 2", 0, 400), ("Flat 3", 400, 1200)])
+    before = in_a_row(["Flat 1", "Flat 2"], widths: [400, 800])
+    after = in_a_row(["Flat 2", "Flat 3"], widths: [400, 800])
     expect compare_with(each("{one} {other}", "{other} {one}"), before, after)
       == only_renamed([`"Flat 2": formerly "Flat 1"`, `"Flat 3": formerly "Flat 2"`])
   })
@@ -830,8 +749,8 @@ test "two flats move up by one, whichever renaming comes first" with scenarios {
 test "the names in a renaming are tidied, and a new unit may take the old one" with scenarios {
   with_plans(() => {
     options = "--renamed ' Flat  1 = Cafe\u{301}' --renamed 'Flat 2=East'"
-    before = flats_in_a_row([("Flat 1", 0, 800), ("Flat 2", 800, 1200)])
-    after = flats_in_a_row([("Flat 1", 0, 300), (`Caf\u00e9`, 300, 800), ("East", 800, 1200)])
+    before = in_a_row(["Flat 1", "Flat 2"], widths: [800, 400])
+    after = in_a_row(["Flat 1", `Caf\u00e9`, "East"], widths: [300, 500, 400])
     expect compare_with(options, before, after) == CommandResult {
       exit_code: 1,
       stdout: """
@@ -907,32 +826,29 @@ test "a unit has its new name across a wall, and in a change of kind" with scena
 
 test "an old name may begin with a dash, and a new one may have an = or a quote" with scenarios {
   with_plans(() => {
-    expect compare_with(`--renamed '-A=B="C"'`, three_flats("-A"), three_flats(`B=\"C\"`))
+    before = in_a_row(["Flat 1", "Flat 2", "-A"])
+    after = in_a_row(["Flat 1", "Flat 2", `B=\"C\"`])
+    expect compare_with(`--renamed '-A=B="C"'`, before, after)
       == only_renamed([`"B=\"C\"": formerly "-A"`])
   })
 }
 
 test "a renaming that can't be applied ends with 2, and prints no report" with scenarios {
   with_plans(() => {
-    split = flats_in_a_row([
-      ("Flat 1", 0, 400),
-      ("Flat 2", 400, 800),
-      ("Apt 3", 800, 1000),
-      ("Apt 4", 1000, 1200),
-    ])
+    split = in_a_row(["Flat 1", "Flat 2", "Apt 3", "Apt 4"], widths: [400, 400, 200, 200])
     (options, after, message) = each(
-      ("'Flat 9=Apt 3'", three_flats("Apt 3"), `"Flat 9" isn't in the earlier plan`),
-      ("'Flat 3=apt 3'", three_flats("Apt 3"), `"apt 3" isn't in the later plan`),
+      ("'Flat 9=Apt 3'", with_apt_3, `"Flat 9" isn't in the earlier plan`),
+      ("'Flat 3=apt 3'", with_apt_3, `"apt 3" isn't in the later plan`),
       ("'Flat 3=Apt 3' --renamed 'Flat 3=Apt 4'", split, `"Flat 3" is given twice as an old name`),
-      ("'Flat 3'", three_flats(), `"Flat 3" has no = between the old name and the new`),
-      ("'Flat 3=Flat 3'", three_flats(), `"Flat 3" is both the old name and the new`),
+      ("'Flat 3'", three_flats, `"Flat 3" has no = between the old name and the new`),
+      ("'Flat 3=Flat 3'", three_flats, `"Flat 3" is both the old name and the new`),
       (
         "'Flat 3=Flat 2'",
-        flats_in_a_row([("Flat 1", 0, 400), ("Flat 2", 400, 1200)]),
+        in_a_row(["Flat 1", "Flat 2"], widths: [400, 800]),
         `"Flat 2" is taken: the earlier plan has a unit "Flat 2", which isn't renamed`,
       ),
     )
-    expect compare_with("--renamed {options}", three_flats(), after)
+    expect compare_with("--renamed {options}", three_flats, after)
       == CommandResult { exit_code: 2, stderr: "register: --renamed: {message}\n" }
   })
 }
@@ -945,51 +861,26 @@ test "check and boxes don't take --renamed" with scenarios {
   })
 }
 
-fn as_options(renamings: [(Text, Text)]) -> Text {
-  renamings.map(((was, now)) => "--renamed '{was}={now}'").join(" ")
-}
-
 test "compare --renamed prints what generated edits do to each cell" (
-  seed: u64,
-  scale: Scale,
-  care: Care,
-  edits: Edits,
+  revision: Revision,
   has_walls: Bool,
 ) with scenarios {
-  var rng = random.new(seed)
-  lines = Grid(edit rng, scale)
-  before = Drawing(edit rng, care)
-  var edited = before.redrawn(edit rng)
-  for change in edits { edited.amend(edit rng, change) }
-
-  // Only a unit that's in both versions can be renamed.
-  kept = before.units.filter(unit => edited.units.any(other => other.name == unit.name))
-  renamings = Drawing { ..before, units: kept }.any_renamings(edit rng)
-  after = edited.renamed(renamings)
-  thickest = if has_walls { lines.any_thickness(edit rng) } else { none }
-  walls = if thickest is some(limit) { "--walls {limit}" } else { "" }
-  with_plans(() => {
-    compared =
-      compare_with("{walls} {as_options(renamings)}", before.json(lines), after.json(lines))
-    printed.expect_comparison(
-      compared.stdout, compared.exit_code, lines, before, after, thickest, renamings,
-    )
-  })
+  revision.expect_compared(has_walls: has_walls, has_renamings: true)
 }
 
 test "any two renamings are refused, or give the report on an earlier plan with the new names"
     with scenarios {
   earlier: List<Text> = ["A", "B", "C"]
   later: List<Text> = ["B", "a", "D"]
-  after = flats_in_a_row([(later[0], 0, 500), (later[1], 500, 800), (later[2], 800, 1200)])
+  after = in_a_row(later, widths: [500, 300, 400])
   pairs = ["A", "B", "C", "D"].flat_map(was => ["A", "a", "B", "D"].map(now => ("{was}", "{now}")))
   with_plans(() => {
     for one in pairs {
       for other in pairs {
         renamings = [one, other]
-        compared = compare_with(as_options(renamings), three_in_a_row(earlier), after)
+        compared = compare_with(as_options(renamings), in_a_row(earlier), after)
         names = earlier.map(name => renamings.first_where(((was, _)) => was == name)?.1 else name)
-        as_if = compare_with("", three_in_a_row(names), after)
+        as_if = compare_with("", in_a_row(names), after)
         fits = one.0 != other.0
           and renamings.all(((was, now)) => was != now and earlier.has(was) and later.has(now))
         if fits and as_if.exit_code != 2 {
@@ -1003,61 +894,44 @@ test "any two renamings are refused, or give the report on an earlier plan with 
   })
 }
 
-fn three_in_a_row(names: [Text]) -> Text {
-  flats_in_a_row([(names[0], 0, 400), (names[1], 400, 800), (names[2], 800, 1200)])
-}
-
-fn room(left: Int, right: Int) -> List<Box> { [box(left, right, 0, 500, 0, 300)] }
-
-fn beside_a_flat(name: Str, kind: Str) -> Text {
-  units = [unit_json("Flat 1", room(0, 400)), unit_json(name, room(400, 800), kind)]
-  plan_json(room(0, 400) + room(400, 800), units)
-}
-
 test "compare gives the kinds of a laundry and of the unit that replaces it" with scenarios {
   with_plans(() => {
     kind = each("apartment", "common")
-    expect compare_with("", beside_a_flat("Laundry", "common"), beside_a_flat("Flat 2", kind))
-      == CommandResult {
-        exit_code: 1,
-        stdout: """
-          Transfers
-            Transfer 1, from "Laundry" to "Flat 2": 60.000000 m³
-              x 400 to 800, y 0 to 500, z 0 to 300
+    before = in_a_row(["Flat 1", "Laundry"], kinds: ["apartment", "common"])
+    after = in_a_row(["Flat 1", "Flat 2"], kinds: ["apartment", kind])
+    expect compare_with("", before, after) == CommandResult {
+      exit_code: 1,
+      stdout: """
+        Transfers
+          Transfer 1, from "Laundry" to "Flat 2": 60.000000 m³
+            x 400 to 800, y 0 to 500, z 0 to 300
 
-          Units that gain or lose space (m³)
-            Unit        Before     Gained       Lost      After
-            Laundry  60.000000   0.000000  60.000000   0.000000
-            Flat 2    0.000000  60.000000   0.000000  60.000000
+        Units that gain or lose space (m³)
+          Unit        Before     Gained       Lost      After
+          Laundry  60.000000   0.000000  60.000000   0.000000
+          Flat 2    0.000000  60.000000   0.000000  60.000000
 
-          Affected neighbors (m²)
-            Neighbor  Transfer     Wall   Floor  Ceiling
-            Flat 1           1  15.0000  0.0000   0.0000
+        Affected neighbors (m²)
+          Neighbor  Transfer     Wall   Floor  Ceiling
+          Flat 1           1  15.0000  0.0000   0.0000
 
-          New and abolished units
-            "Laundry": abolished (common)
-            "Flat 2": new ({kind})
+        New and abolished units
+          "Laundry": abolished (common)
+          "Flat 2": new ({kind})
 
-          """,
-      }
+        """,
+    }
   })
 }
 
 test "a renamed unit is neither new nor abolished" with scenarios {
   with_plans(() => {
-    (before, after) = (beside_a_flat("Laundry", "common"), beside_a_flat("Flat 2", "apartment"))
+    before = in_a_row(["Flat 1", "Laundry"], kinds: ["apartment", "common"])
+    after = in_a_row(["Flat 1", "Flat 2"])
     expect compare_with("--renamed 'Laundry=Flat 2'", before, after) == CommandResult {
       exit_code: 1,
       stdout: """
-        Transfers
-          None
-
-        Units that gain or lose space (m³)
-          None
-
-        Affected neighbors (m²)
-          None
-
+        {no_transfers}
         Changes of kind
           "Flat 2": from common to apartment
 

@@ -1,6 +1,6 @@
 // Reads a printed report back, and compares all of it with a generated plan, a cell at a time.
 import ./grid { Cell, Drawing, Grid, Survey, all_cells, cells_of }
-import ./samples { around, box, flood, spots_in }
+import ../samples { around, box, flood, spots_in }
 
 // Splits text into its headings, each with the text that's indented below it.
 fn sections(text: Str) -> List<(Text, Text)> {

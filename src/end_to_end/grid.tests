@@ -1,8 +1,8 @@
 // Generates whole plan files, and knows what they mean without any of the program's code. They're
 // drawn on an uneven grid, so a model that looks at one cell at a time can cover any lengths.
 import random { Rng }
-import ./samples { Spot, box, spots_in }
-import ./space { Box }
+import ../samples { Spot, box, spots_in }
+import ../space { Box }
 
 const side = 8
 const stories = 4
