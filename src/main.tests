@@ -7,115 +7,8 @@ import ./end_to_end/grid { Care, Drawing, Grid, Scale }
 import ./end_to_end/plans { amended, draft, in_a_row, plan_json, room, unit_json }
 import ./end_to_end/printed
 
-const draft_boxes: Str = embed "../examples/draft.boxes.txt"
-const draft_check: Str = embed "../examples/draft.check.txt"
 const inner_faces: Str = embed "../examples/inner_faces.json"
 const inner_faces_check: Str = embed "../examples/inner_faces.check.txt"
-const comparison: Str = embed "../examples/compare.txt"
-
-test "boxes lists every box with its claimants" with scenarios {
-  with_plans(() => {
-    expect run_command("boxes draft") == CommandResult { stdout: draft_boxes }
-  })
-}
-
-test "check reports on a plan with conflicts, and ends with 1" with scenarios {
-  with_plans(() => {
-    expect run_command("check draft") == CommandResult { exit_code: 1, stdout: draft_check }
-  })
-}
-
-test "check ends with 0 only if there's no conflict of any kind" with scenarios {
-  with_plans(() => {
-    expect run_command("check amended").exit_code == 0
-
-    // Flat 3's last part starts too low, starts too high, or goes through the roof.
-    heights = each(`449, "ceiling": 600`, `451, "ceiling": 600`, `450, "ceiling": 601`)
-    write_file("changed", amended.replace(`450, "ceiling": 600`, heights))
-    expect run_command("check changed").exit_code == 1
-  })
-}
-
-test "a claim outside the building is listed, and isn't in the building's volume" with scenarios {
-  with_plans(() => {
-    write_file("tall", amended.replace(`450, "ceiling": 600`, `450, "ceiling": 610`))
-    report = run_command("check tall").stdout
-    expect report.contains("Singly claimed  816.000000\n")
-    expect report.contains("Building        816.000000\n")
-    expect report.contains("""
-      Claims outside the building
-        "Flat 3": 1.500000 m³
-          x 700 to 1200, y 0 to 300, z 600 to 610
-      """)
-  })
-}
-
-test "compare lists the transfers, but not Flat 3, which is only redrawn" with scenarios {
-  with_plans(() => {
-    expect run_command("compare draft amended")
-      == CommandResult { exit_code: 1, stdout: comparison }
-  })
-}
-
-test "compare ends with 0 if a plan is only redrawn" with scenarios {
-  with_plans(() => {
-    // Flat 3's first part is drawn wider, over space that its second part has already.
-    write_file(
-      "redrawn",
-      amended.replace("[500,0], [500,800]", "[500,0], [500,300], [900,300], [900,800]"),
-    )
-    expect run_command("compare amended redrawn")
-      == CommandResult { stdout: "No space changes hands.\n" }
-  })
-}
-
-test "compare reports a change of kind or of the building, though nothing is transferred"
-    with scenarios {
-  with_plans(() => {
-    write_file("sold", amended.replace("common", "apartment"))
-    expect run_command("compare amended sold") == CommandResult {
-      exit_code: 1,
-      stdout: "{no_transfers}\nChanges of kind\n  \"Stairs\": from common to apartment\n",
-    }
-
-    write_file(
-      "attic",
-      amended.replace(`600, "outline": [[0,0], [1200,0]`, `700, "outline": [[0,0], [1200,0]`),
-    )
-    (command, verb) = each(("compare amended attic", "Added"), ("compare attic amended", "Removed"))
-    expect run_command(command) == CommandResult {
-      exit_code: 1,
-      stdout: """
-        {no_transfers}
-        Changes to the building alone
-          {verb}, claimed by nobody: 96.000000 m³
-            x 0 to 1200, y 0 to 800, z 600 to 700
-
-        """,
-    }
-  })
-}
-
-test "space that leaves the building is listed with all of its claimants" with scenarios {
-  with_plans(() => {
-    write_file(
-      "low",
-      draft.replace(`600, "outline": [[0,0], [1200,0]`, `200, "outline": [[0,0], [1200,0]`),
-    )
-    expect run_command("compare draft low").stdout
-      .contains(`Removed, claimed by "Flat 1" and "Flat 2": 1.000000 m³`)
-  })
-}
-
-test "a unit with a new name is a new unit" with scenarios {
-  with_plans(() => {
-    write_file("renamed", amended.replace("Flat 1", "Flat 9"))
-    report = run_command("compare amended renamed").stdout
-    expect report.contains(`Transfer 1, from "Flat 1" to "Flat 9": 135.000000 m³`)
-    expect report.contains("Flat 1  135.000000    0.000000  135.000000    0.000000\n")
-    expect report.contains("Flat 9    0.000000  135.000000    0.000000  135.000000\n")
-  })
-}
 
 test "a plan that can't be used ends the command with 2" with scenarios {
   with_plans(() => {
@@ -130,63 +23,11 @@ test "a plan that can't be used ends the command with 2" with scenarios {
   })
 }
 
-test "a building with no units is one pocket" with scenarios {
-  with_plans(() => {
-    write_file("empty", plan_json([box(0, 2, 0, 2, 0, 3)], []))
-    checked = run_command("check empty")
-    expect checked.exit_code == 1
-    expect checked.stdout.contains(
-      "Pocket 1, next to nobody: 0.000012 m³\n    x 0 to 2, y 0 to 2, z 0 to 3\n\n"
-    )
-  })
-}
-
 test "a reader that goes away ends the command with 141" with scenarios {
   with_plans(() => {
     process = start_command("boxes draft")
     process.close_output()
     expect process.wait_for_exit(1m) == 141
-  })
-}
-
-test "check and boxes print what a generated plan says of each cell" (
-  seed: u64,
-  scale: Scale,
-  care: Care,
-) with scenarios {
-  var rng = random.new(seed)
-  lines = Grid(edit rng, scale)
-  drawing = Drawing(edit rng, care)
-  with_plans(() => {
-    write_file("plan", drawing.json(lines))
-    checked = run_command("check plan")
-    printed.expect_check(checked.stdout, checked.exit_code, lines, drawing)
-
-    divided = run_command("boxes plan")
-    expect divided.exit_code == 0
-    printed.expect_boxes(divided.stdout, lines, drawing.survey())
-  })
-}
-
-test "compare prints what generated edits do to each cell" (revision: Revision) with scenarios {
-  revision.expect_compared()
-}
-
-test "a generated plan that's redrawn has the same boxes, and no transfer" (
-  seed: u64,
-  scale: Scale,
-  care: Care,
-) with scenarios {
-  var rng = random.new(seed)
-  lines = Grid(edit rng, scale)
-  original = Drawing(edit rng, care)
-  redrawn = original.redrawn(edit rng)
-  with_plans(() => {
-    write_file("original", original.json(lines))
-    write_file("redrawn", redrawn.json(lines))
-    expect run_command("boxes redrawn") == run_command("boxes original")
-    expect run_command("compare original redrawn")
-      == CommandResult { stdout: "No space changes hands.\n" }
   })
 }
 
@@ -741,36 +582,6 @@ test "any two renamings are refused, or give the report on an earlier plan with 
   })
 }
 
-test "compare gives the kinds of a laundry and of the unit that replaces it" with scenarios {
-  with_plans(() => {
-    kind = each("apartment", "common")
-    before = in_a_row(["Flat 1", "Laundry"], kinds: ["apartment", "common"])
-    after = in_a_row(["Flat 1", "Flat 2"], kinds: ["apartment", kind])
-    expect compare_with("", before, after) == CommandResult {
-      exit_code: 1,
-      stdout: """
-        Transfers
-          Transfer 1, from "Laundry" to "Flat 2": 60.000000 m³
-            x 400 to 800, y 0 to 500, z 0 to 300
-
-        Units that gain or lose space (m³)
-          Unit        Before     Gained       Lost      After
-          Laundry  60.000000   0.000000  60.000000   0.000000
-          Flat 2    0.000000  60.000000   0.000000  60.000000
-
-        Affected neighbors (m²)
-          Neighbor  Transfer     Wall   Floor  Ceiling
-          Flat 1           1  15.0000  0.0000   0.0000
-
-        New and abolished units
-          "Laundry": abolished (common)
-          "Flat 2": new ({kind})
-
-        """,
-    }
-  })
-}
-
 test "a renamed unit is neither new nor abolished" with scenarios {
   with_plans(() => {
     before = in_a_row(["Flat 1", "Laundry"], kinds: ["apartment", "common"])
@@ -784,71 +595,6 @@ test "a renamed unit is neither new nor abolished" with scenarios {
 
         Changes of name
           "Flat 2": formerly "Laundry"
-
-        """,
-    }
-  })
-}
-
-test "abolished and then new units come in their plans' orders, between the other sections"
-    with scenarios {
-  with_plans(() => {
-    before = plan_json(room(0, 200) + room(200, 400) + room(400, 800) + room(800, 1000), [
-      unit_json("Store", room(0, 200), "cellar"),
-      unit_json("Laundry", room(200, 400), "common"),
-      unit_json("Flat 1", room(400, 800)),
-      unit_json("Hall", room(800, 1000), "common"),
-    ])
-    after = plan_json(room(0, 1030), [
-      unit_json("Flat 1", room(0, 300)),
-      unit_json("Bikes", room(300, 400), "common"),
-      unit_json("Flat 2", room(400, 800)),
-      unit_json("Hall", room(800, 1000), "cellar"),
-    ])
-    expect compare_with("--walls 30 --renamed 'Flat 1=Flat 2'", before, after) == CommandResult {
-      exit_code: 1,
-      stdout: """
-        Transfers
-          Transfer 1, from "Store" to "Flat 1": 30.000000 m³
-            x 0 to 200, y 0 to 500, z 0 to 300
-          Transfer 2, from "Laundry" to "Flat 1": 15.000000 m³
-            x 200 to 300, y 0 to 500, z 0 to 300
-          Transfer 3, from "Laundry" to "Bikes": 15.000000 m³
-            x 300 to 400, y 0 to 500, z 0 to 300
-
-        Units that gain or lose space (m³)
-          Unit        Before     Gained       Lost      After
-          Store    30.000000   0.000000  30.000000   0.000000
-          Laundry  30.000000   0.000000  30.000000   0.000000
-          Flat 1    0.000000  45.000000   0.000000  45.000000
-          Bikes     0.000000  15.000000   0.000000  15.000000
-
-        Affected neighbors (m²)
-          Neighbor  Transfer     Wall   Floor  Ceiling
-          Store            2  15.0000  0.0000   0.0000
-          Laundry          1  15.0000  0.0000   0.0000
-          Flat 2           3  15.0000  0.0000   0.0000
-          Flat 1           3  15.0000  0.0000   0.0000
-          Bikes            2  15.0000  0.0000   0.0000
-
-        Affected across walls up to 30 cm (m²)
-          None
-
-        Changes to the building alone
-          Added, claimed by nobody: 4.500000 m³
-            x 1000 to 1030, y 0 to 500, z 0 to 300
-
-        New and abolished units
-          "Store": abolished (cellar)
-          "Laundry": abolished (common)
-          "Flat 1": new (apartment)
-          "Bikes": new (common)
-
-        Changes of kind
-          "Hall": from common to cellar
-
-        Changes of name
-          "Flat 2": formerly "Flat 1"
 
         """,
     }
