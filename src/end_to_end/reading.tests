@@ -5,6 +5,39 @@ import ./commands { with_plans }
 import ./grid { Care, Drawing, Grid, Scale }
 import ./plans { in_a_row }
 
+test "an outline may repeat a corner, have a spike and go around a shaft" with scenarios {
+  with_plans(() => {
+    write_file(
+      "plan",
+      """
+        \{"building": [
+          \{"floor": 0, "ceiling": 300, "outline": [[0,0], [900,0], [900,900], [0,900]]},
+          \{"floor": -150, "ceiling": 0, "outline": [[300,300], [600,300], [600,600], [300,600]]}],
+         "units": [
+          \{"name": "Flat 1", "kind": "apartment", "parts": [
+            \{"floor": 0, "ceiling": 300, "outline": [
+              [0,0], [900,0], [900,0], [1000,0], [900,0], [900,900], [0,900],
+              [0,300], [300,300], [300,600], [600,600], [600,300], [0,300]]},
+            \{"floor": 150, "ceiling": 300, "outline": [[900,0], [1000,0], [1000,300], [900,300]]}]},
+          \{"name": "Lift", "kind": "common", "parts": [\{"floor": -150, "ceiling": 300,
+            "outline": [[300,300], [600,300], [600,600], [300,600]]}]}]}
+        """,
+    )
+    expect run_command("boxes plan") == CommandResult {
+      stdout: """
+        x (cm)       y (cm)      z (cm)              m³  Claimed by
+        300 to 600   300 to 600  -150 to 300  40.500000  "Lift"
+        0 to 900     0 to 300    0 to 300     81.000000  "Flat 1"
+        0 to 300     300 to 600  0 to 300     27.000000  "Flat 1"
+        600 to 900   300 to 600  0 to 300     27.000000  "Flat 1"
+        0 to 900     600 to 900  0 to 300     81.000000  "Flat 1"
+        900 to 1000  0 to 300    150 to 300    4.500000  "Flat 1" (outside the building)
+
+        """,
+    }
+  })
+}
+
 test "every command refuses an outline that crosses itself, and prints no report" with scenarios {
   with_plans(() => {
     bow_tie = "[[0,0], [1,0], [1,2], [2,2], [2,1], [0,1]]"
@@ -17,6 +50,25 @@ test "every command refuses an outline that crosses itself, and prints no report
         exit_code: 2,
         stderr: "register: bad: the building, part 1: the outline crosses itself\n",
       }
+  })
+}
+
+test "an outline that crosses itself is named by its unit and part" with scenarios {
+  with_plans(() => {
+    write_file(
+      "plan",
+      """
+        \{"building": [\{"floor": 0, "ceiling": 300, "outline": [[0,0], [200,0], [200,200], [0,200]]}],
+         "units": [\{"name": "Flat 1", "kind": "apartment", "parts": [
+          \{"floor": 0, "ceiling": 300, "outline": [[0,0], [100,0], [100,100], [0,100]]},
+          \{"floor": 0, "ceiling": 300,
+            "outline": [[0,0], [100,0], [100,200], [200,200], [200,100], [0,100]]}]}]}
+        """,
+    )
+    expect run_command("check plan") == CommandResult {
+      exit_code: 2,
+      stderr: "register: plan: unit \"Flat 1\", part 2: the outline crosses itself\n",
+    }
   })
 }
 

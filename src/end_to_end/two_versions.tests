@@ -1,6 +1,7 @@
 // What `compare` says of two versions of a plan.
 import random
 import server/scenarios { CommandResult, run_command, write_file }
+import ../samples { box }
 import ./commands { Revision, compare_with, no_transfers, with_plans }
 import ./grid { Care, Drawing, Grid, Scale }
 import ./plans { amended, draft, in_a_row, plan_json, room, unit_json }
@@ -11,6 +12,45 @@ test "compare lists the transfers, but not Flat 3, which is only redrawn" with s
   with_plans(() => {
     expect run_command("compare draft amended")
       == CommandResult { exit_code: 1, stdout: comparison }
+  })
+}
+
+test "a dispute is settled and a flat grows outside, while the building changes shape"
+    with scenarios {
+  with_plans(() => {
+    before = plan_json(
+      [box(0, 800, 0, 500, 0, 400)],
+      [unit_json("Flat 1", room(0, 450)), unit_json("Flat 2", room(400, 900))],
+    )
+    after = plan_json(room(0, 900), [
+      unit_json("Flat 1", room(0, 400)),
+      unit_json("Flat 2", room(400, 1000)),
+    ])
+    expect compare_with("", before, after) == CommandResult {
+      exit_code: 1,
+      stdout: """
+        Transfers
+          Transfer 1, from "Flat 1" and "Flat 2" to "Flat 2": 7.500000 m³
+            x 400 to 450, y 0 to 500, z 0 to 300
+          Transfer 2, from nobody (outside the building) to "Flat 2" (outside the building): 15.000000 m³
+            x 900 to 1000, y 0 to 500, z 0 to 300
+
+        Units that gain or lose space (m³)
+          Unit       Before     Gained      Lost      After
+          Flat 1  67.500000   0.000000  7.500000  60.000000
+          Flat 2  75.000000  15.000000  0.000000  90.000000
+
+        Affected neighbors (m²)
+          None
+
+        Changes to the building alone
+          Added, claimed by "Flat 2": 15.000000 m³
+            x 800 to 900, y 0 to 500, z 0 to 300
+          Removed, claimed by nobody: 40.000000 m³
+            x 0 to 800, y 0 to 500, z 300 to 400
+
+        """,
+    }
   })
 }
 

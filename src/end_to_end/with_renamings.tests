@@ -65,6 +65,15 @@ test "two flats move up by one, whichever renaming comes first" with scenarios {
   })
 }
 
+test "a flat and a cellar swap names, and keep their kinds" with scenarios {
+  with_plans(() => {
+    before = in_a_row(["A", "B"], widths: [400, 600], kinds: ["apartment", "cellar"])
+    after = in_a_row(["B", "A"], widths: [400, 600], kinds: ["apartment", "cellar"])
+    expect compare_with("--renamed A=B --renamed B=A", before, after)
+      == only_renamed([`"B": formerly "A"`, `"A": formerly "B"`])
+  })
+}
+
 test "the names in a renaming are tidied, and a new unit may take the old one" with scenarios {
   with_plans(() => {
     options = "--renamed ' Flat  1 = Cafe\u{301}' --renamed 'Flat 2=East'"
@@ -194,6 +203,15 @@ test "a renaming that can't be applied ends with 2, and prints no report" with s
       ),
     )
     expect compare_with("--renamed {options}", three_flats, after)
+      == CommandResult { exit_code: 2, stderr: "register: --renamed: {message}\n" }
+  })
+}
+
+test "a flat can't take the name of the cellar that it takes in" with scenarios {
+  with_plans(() => {
+    before = in_a_row(["A", "B"], widths: [400, 600], kinds: ["apartment", "cellar"])
+    message = `"B" is taken: the earlier plan has a unit "B", which isn't renamed`
+    expect compare_with("--renamed A=B", before, in_a_row(["B"], widths: [1000]))
       == CommandResult { exit_code: 2, stderr: "register: --renamed: {message}\n" }
   })
 }

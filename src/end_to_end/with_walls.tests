@@ -2,6 +2,7 @@
 import random
 import server/scenarios { CommandResult, run_command, write_file }
 import ../samples { box }
+import ../space { reach }
 import ./commands { Revision, with_plans }
 import ./grid { Care, Drawing, Grid, Scale }
 import ./plans { amended, plan_json, room, unit_json }
@@ -124,6 +125,50 @@ test "with --walls 30, gaps of 1 and 30 cm are wall, and one of 31 cm is a pocke
           B     A      15.0000  0.0000   0.0000             30
           C     D      15.0000  0.0000   0.0000              1
           D     C      15.0000  0.0000   0.0000              1
+
+        """,
+    }
+  })
+}
+
+test "the largest building is one pocket, but for a speck in its far corner" with scenarios {
+  with_plans(() => {
+    speck = unit_json("Speck", [samples.box_at((reach - 1, reach - 1, reach - 1))], "cellar")
+    write_file("plan", plan_json([space.everywhere()], [speck]))
+    expect run_command("check --walls 200 plan") == CommandResult {
+      exit_code: 1,
+      stdout: """
+        Volumes (m³)
+          Singly claimed                                0.000001
+          Disputed                                      0.000000
+          Unassigned      7999999999999999999999999999999.999999
+          Building        8000000000000000000000000000000.000000
+
+        Unassigned space (m³)
+          Walls up to 200 cm                                0.000000
+          Pockets             7999999999999999999999999999999.999999
+
+        Units (m³)
+          Unit   Kind    Singly claimed  Disputed   Outside
+          Speck  cellar        0.000001  0.000000  0.000000
+
+        Double claims
+          None
+
+        Unassigned pockets
+          Pocket 1, next to "Speck": 7999999999999999999999999999999.999999 m³
+            x -1000000000000 to 1000000000000, y -1000000000000 to 1000000000000, z -1000000000000 to 999999999999
+            x -1000000000000 to 1000000000000, y -1000000000000 to 999999999999, z 999999999999 to 1000000000000
+            x -1000000000000 to 999999999999, y 999999999999 to 1000000000000, z 999999999999 to 1000000000000
+
+        Claims outside the building
+          None
+
+        Shared walls and floors (m²)
+          None
+
+        Facing across walls up to 200 cm (m²)
+          None
 
         """,
     }
