@@ -1,15 +1,6 @@
 import ./model { Sketch }
-import ./plan { Plan, Unit }
 import ./register
-import ./samples { around, box, small_spots }
-import ./space { Box }
-
-fn plan_of(units: [(Str, Box)]) -> Plan {
-  Plan {
-    building: [box(0, 9, 0, 9, 0, 9)],
-    units: units.map(((name, only)) => Unit { name, kind: :apartment, boxes: [only] }),
-  }
-}
+import ./samples { around, box, plan_of, small_spots }
 
 test "a wall that moves affects the unit above it, but not one at an edge or on the far side" {
   others = [

@@ -1,15 +1,7 @@
 import ./facing
-import ./model { Sketch, Thin }
-import ./plan { Plan, Unit }
+import ./model { Shell, Sketch, Thin }
 import ./register { Register }
-import ./samples { Spot, box, small_spots }
-
-fn plan_of(units: [(Str, Box)]) -> Plan {
-  Plan {
-    building: [box(0, 9, 0, 9, 0, 9)],
-    units: units.map(((name, only)) => Unit { name, kind: :apartment, boxes: [only] }),
-  }
-}
+import ./samples { Spot, box, plan_of, small_spots }
 
 test "an area that both versions give counts once, though the slab changes" {
   before = plan_of([("a", box(0, 6, 0, 4, 0, 3)), ("above", box(0, 4, 0, 4, 4, 9))])
@@ -24,17 +16,13 @@ test "space doesn't face a unit that's only there when that space is unclaimed" 
   expect find(Amendment(before, after), 2).is_empty()
 }
 
-data Versions { before: Sketch, after: Sketch, is_filled_out: Bool }
-
-fn Versions.sketches(self) -> (Sketch, Sketch) {
-  if @is_filled_out { (@before.filled_out(), @after.filled_out()) } else { (@before, @after) }
-}
-
 test "the units are those that a line from each spot that changes hands finds" (
-  versions: Versions,
+  earlier: Sketch,
+  later: Sketch,
+  shell: Shell,
   thickest: Thin,
 ) {
-  (before, after) = versions.sketches()
+  (before, after) = (earlier.within(shell), later.within(shell))
   var expected: Affected = Map()
   for spot in small_spots() {
     (had, has) = (before.claimants(spot), after.claimants(spot))
@@ -60,11 +48,13 @@ test "the units are those that a line from each spot that changes hands finds" (
 
 // This doesn't go by the rule for who's affected, but by who would notice.
 test "in the same building, a unit that faces others differently is named somewhere" (
-  versions: Versions,
+  earlier: Sketch,
+  later: Sketch,
+  shell: Shell,
   thickest: Thin,
 ) {
-  (before, drawn) = versions.sketches()
-  after = Sketch { ..drawn, building: before.building }
+  before = earlier.within(shell)
+  after = Sketch { ..later, building: before.building }
   amendment = Amendment(before.plan(), after.plan())
   var told = Set<Text>()
   for transfer in amendment.transfers() { told.add_all(transfer.change.claimants()) }

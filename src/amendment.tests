@@ -1,16 +1,11 @@
 import ./model { Sketch }
 import ./plan { Unit }
-import ./samples { Spot, box, box_at, small_spots, spots_in }
-
-fn flat_at(only: Box) -> Plan {
-  Plan {
-    building: [box(0, 9, 0, 9, 0, 9)],
-    units: [Unit { name: "a", kind: :apartment, boxes: [only] }],
-  }
-}
+import ./samples { Spot, box, box_at, plan_of, small_spots, spots_in }
 
 test "a unit that moves by a centimeter has two transfers, though its volume is the same" {
-  transfers = Amendment(flat_at(box(0, 4, 0, 4, 0, 4)), flat_at(box(0, 4, 0, 4, 1, 5))).transfers()
+  before = plan_of([("a", box(0, 4, 0, 4, 0, 4))])
+  after = plan_of([("a", box(0, 4, 0, 4, 1, 5))])
+  transfers = Amendment(before, after).transfers()
   expect transfers.flat_map(transfer => transfer.boxes)
     == [box(0, 4, 0, 4, 0, 1), box(0, 4, 0, 4, 4, 5)]
   expect transfers.map(transfer => transfer.change.after.claimants.size) == [0, 1]

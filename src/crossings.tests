@@ -1,13 +1,13 @@
-import ./model { Sketch, Thin }
+import ./model { Shell, Sketch, Thin }
 import ./register { Register }
 import ./samples { Spot, holds, small_spots, spots_in }
 
 test "the crossings have each line through a wall once" (
   sketch: Sketch,
-  is_filled_out: Bool,
+  shell: Shell,
   thickest: Thin,
 ) {
-  drawn = if is_filled_out { sketch.filled_out() } else { sketch }
+  drawn = sketch.within(shell)
   var expected = List<(Spot, Spot)>()
   for spot in small_spots() {
     for (_, beyond) in drawn.across_walls(spot, thickest) {

@@ -1,36 +1,32 @@
-import ./model { Sketch, Thin }
-import ./plan { Plan, Unit }
-import ./samples { box, small_spots }
-import ./space { Box }
-
-fn facing_of(building: List<Box>, a: List<Box>, b: List<Box>) -> Map<(Text, Text), Facing> {
-  units = [("a", a), ("b", b)].map(((name, boxes)) => Unit { name, kind: :apartment, boxes })
-  between_units(Register(Plan { building, units }), 3)
-}
+import ./model { Shell, Sketch, Thin }
+import ./samples { box, plan_of, small_spots }
 
 test "units don't face each other at an edge, where they touch, or over a wider gap" {
   other = each(box(5, 8, 5, 9, 0, 3), box(4, 8, 0, 5, 0, 3), box(8, 9, 0, 5, 0, 3))
-  expect facing_of([box(0, 9, 0, 9, 0, 9)], [box(0, 4, 0, 5, 0, 3)], [other]).is_empty()
+  plan = plan_of([("a", box(0, 4, 0, 5, 0, 3)), ("b", other)])
+  expect between_units(Register(plan), 3).is_empty()
 }
 
 test "a centimeter of open air in a wall isn't crossed" {
   building = [box(0, 5, 0, 9, 0, 9), box(6, 9, 0, 9, 0, 9)]
-  expect facing_of(building, [box(0, 4, 0, 5, 0, 3)], [box(7, 9, 0, 5, 0, 3)]).is_empty()
+  plan = plan_of([("a", box(0, 4, 0, 5, 0, 3)), ("b", box(7, 9, 0, 5, 0, 3))], building)
+  expect between_units(Register(plan), 3).is_empty()
 }
 
 test "units that dispute both sides of a slab face each other upward and downward" {
-  both = [box(0, 4, 0, 5, 0, 3), box(0, 4, 0, 5, 5, 9)]
+  (below, above) = (box(0, 4, 0, 5, 0, 3), box(0, 4, 0, 5, 5, 9))
+  plan = plan_of([("a", below), ("a", above), ("b", below), ("b", above)])
   facing = Facing { border: Border { floor: 20, ceiling: 20 }, thinnest: 2 }
-  expect facing_of([box(0, 9, 0, 9, 0, 9)], both, both)
+  expect between_units(Register(plan), 3)
     == Map.of_pairs([(("a", "b"), facing), (("b", "a"), facing)])
 }
 
 test "units face what a line from each of their spots finds" (
   sketch: Sketch,
-  is_filled_out: Bool,
+  shell: Shell,
   thickest: Thin,
 ) {
-  drawn = if is_filled_out { sketch.filled_out() } else { sketch }
+  drawn = sketch.within(shell)
   var expected = Map<(Text, Text), Facing>()
   for spot in small_spots() {
     for (_, beyond) in drawn.across_walls(spot, thickest) {

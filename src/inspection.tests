@@ -1,11 +1,9 @@
-import ./model { Sketch, Thin }
-import ./plan { Unit }
-import ./samples { Spot, box, small_spots, spots_in }
+import ./model { Shell, Sketch, Thin }
+import ./samples { Spot, box, plan_of, small_spots, spots_in }
 import ./space { Axis }
 
 fn inspect(building: Box, claimed: List<Box>, thickest: Thickness?) -> Inspection {
-  flat = Unit { name: "a", kind: :apartment, boxes: claimed }
-  Inspection(Register(Plan { building: [building], units: [flat] }), thickest)
+  Inspection(Register(plan_of(claimed.map(part => ("a", part)), [building])), thickest)
 }
 
 test "a gap as thick as the thickest wall is wall, and one that's a centimeter thicker isn't" {
@@ -34,10 +32,10 @@ test "the open air gives a block no room, even at the ends of the range" {
 
 test "walls and pockets are what trying a block at each spot finds" (
   sketch: Sketch,
-  is_filled_out: Bool,
+  shell: Shell,
   thickest: Thin,
 ) {
-  drawn = if is_filled_out { sketch.filled_out() } else { sketch }
+  drawn = sketch.within(shell)
   free = Set.of(small_spots().filter(spot => drawn.is_unassigned(spot)))
   var roomy = Set<Spot>()
   for (x, y, z) in free {

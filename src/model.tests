@@ -1,7 +1,7 @@
 // A slow, obvious model of SPEC.md, which looks at one cubic centimeter at a time.
 import ./neighbors { Border }
-import ./plan { Holding, Plan, Unit }
-import ./samples { SmallBox, Spot, around, holds }
+import ./plan { Holding, Plan }
+import ./samples { SmallBox, Spot, around, holds, plan_of }
 
 pub type Who = a | b | c | d
 
@@ -9,12 +9,10 @@ pub type Who = a | b | c | d
 pub data Sketch { building: List<SmallBox>, claims: List<(Who, SmallBox)> }
 
 pub fn Sketch.plan(self) -> Plan {
-  var units = List<Unit>()
-  for who, claims in @claims.group_by(drawn => drawn.0) {
-    units.push(Unit { name: who.name, kind: :apartment, boxes: claims.map(drawn => drawn.1.box()) })
-  }
-
-  Plan { building: @building.map(small => small.box()), units }
+  plan_of(
+    @claims.map(((who, small)) => (who.name, small.box())),
+    @building.map(small => small.box()),
+  )
 }
 
 pub fn Sketch.is_inside(self, spot: Spot) -> Bool {
@@ -46,9 +44,12 @@ pub fn Sketch.across_walls(self, spot: Spot, thickest: Int) -> List<(Spot, Spot)
 // The thicknesses that a sketch has room for.
 pub type Thin = Int where 1 <= it <= 3
 
-// The same claims in a building that takes in every small spot, so that more of them face each
-// other.
-pub fn Sketch.filled_out(self) -> Sketch {
+// A building that's `filled_out` takes in every small spot, so that more units face each other.
+pub type Shell = as_drawn | filled_out
+
+pub fn Sketch.within(self, shell: Shell) -> Sketch {
+  if shell == :as_drawn { return self }
+
   var building = List<SmallBox>()
   for x in [-2, 1] {
     for y in [-2, 1] {

@@ -1,28 +1,23 @@
 import ./model { Sketch }
-import ./plan { Unit }
-import ./samples { box, small_spots }
-import ./space { Box }
-
-fn borders_of(a: Box, b: Box) -> Map<(Text, Text), Border> {
-  units = [("a", a), ("b", b)].map(((name, only)) => Unit { name, kind: :apartment, boxes: [only] })
-  borders(Register(Plan { building: [box(0, 9, 0, 9, 0, 9)], units }))
-}
+import ./samples { box, plan_of, small_spots }
 
 test "flats on split levels share only the wall where their heights overlap" {
-  found = borders_of(box(0, 4, 0, 5, 0, 3), box(4, 8, 0, 5, 2, 5))
+  plan = plan_of([("a", box(0, 4, 0, 5, 0, 3)), ("b", box(4, 8, 0, 5, 2, 5))])
+  found = borders(Register(plan))
   expect found.size == 2
   expect found[("a", "b")] == Border { wall: 5 } and found[("b", "a")] == Border { wall: 5 }
 }
 
 test "one unit's ceiling is the other's floor" {
-  found = borders_of(box(0, 4, 0, 5, 0, 3), box(2, 8, 0, 5, 3, 5))
+  plan = plan_of([("a", box(0, 4, 0, 5, 0, 3)), ("b", box(2, 8, 0, 5, 3, 5))])
+  found = borders(Register(plan))
   expect found[("a", "b")] == Border { ceiling: 10 } and found[("b", "a")] == Border { floor: 10 }
 }
 
 test "an edge, a corner, a gap or an overlap doesn't make neighbors" {
   other =
     each(box(4, 8, 0, 5, 3, 6), box(4, 8, 5, 9, 3, 6), box(5, 8, 0, 5, 0, 3), box(3, 8, 0, 5, 0, 3))
-  expect borders_of(box(0, 4, 0, 5, 0, 3), other).is_empty()
+  expect borders(Register(plan_of([("a", box(0, 4, 0, 5, 0, 3)), ("b", other)]))).is_empty()
 }
 
 test "borders are counts of the faces of spots" (sketch: Sketch) {

@@ -1,11 +1,10 @@
 import ./model { Sketch }
-import ./plan { Plan, Unit }
 import ./register { Register }
-import ./samples { Spot, around, box, flood, small_spots, spots_in }
+import ./samples { Spot, around, box, flood, plan_of, small_spots, spots_in }
 
 test "gaps that meet only at an edge are two pockets" {
-  flat = Unit { name: "a", kind: :apartment, boxes: [box(0, 1, 1, 2, 0, 3), box(1, 2, 0, 1, 0, 3)] }
-  register = Register(Plan { building: [box(0, 2, 0, 2, 0, 3)], units: [flat] })
+  flat = [("a", box(0, 1, 1, 2, 0, 3)), ("a", box(1, 2, 0, 1, 0, 3))]
+  register = Register(plan_of(flat, [box(0, 2, 0, 2, 0, 3)]))
   expect find(Inspection(register, none)) == [
     Pocket { boxes: [box(0, 1, 0, 1, 0, 3)], neighbors: ["a"] },
     Pocket { boxes: [box(1, 2, 1, 2, 0, 3)], neighbors: ["a"] },
@@ -14,8 +13,7 @@ test "gaps that meet only at an edge are two pockets" {
 
 test "pockets that only a wall links are separate, and aren't next to the units along it" {
   flats = [("a", box(4, 6, 1, 4, 0, 3)), ("b", box(6, 7, 1, 4, 0, 3)), ("c", box(7, 9, 1, 4, 0, 3))]
-  units = flats.map(((name, only)) => Unit { name, kind: :apartment, boxes: [only] })
-  register = Register(Plan { building: [box(0, 13, 0, 4, 0, 3)], units })
+  register = Register(plan_of(flats, [box(0, 13, 0, 4, 0, 3)]))
   expect find(Inspection(register, 1)) == [
     Pocket { boxes: [box(0, 4, 0, 4, 0, 3)], neighbors: ["a"] },
     Pocket { boxes: [box(9, 13, 0, 4, 0, 3)], neighbors: ["c"] },

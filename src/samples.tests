@@ -1,4 +1,5 @@
 // Values for the tests of every module.
+import ./plan { Plan, Unit }
 import ./space { Box, Coordinate, Span }
 
 pub fn box(
@@ -14,6 +15,15 @@ pub fn box(
     y: Span { low: front, high: back },
     z: Span { low: floor, high: ceiling },
   }
+}
+
+// Each name is an apartment, which has all the boxes that are listed with it.
+pub fn plan_of(claims: [(Str, Box)], building: [Box] = [box(0, 9, 0, 9, 0, 9)]) -> Plan {
+  units = claims
+    .group_by(((name, _)) => "{name}")
+    .map((name, own) => Unit { name, kind: :apartment, boxes: own.map(((_, part)) => part) })
+
+  Plan { building, units }
 }
 
 // Generated boxes lie within a few centimeters of the origin, so that they often meet.
