@@ -2,7 +2,7 @@
 # Draws sites at random, each of four stepped structures in a row. However they're turned and drawn,
 # and whatever stands beside them, each command has to be quick, and right.
 set -eu
-. "$(dirname "$0")/sites.lib"
+. "$(dirname "$0")/helpers.lib"
 
 # The first argument chooses the space, and the second how it's drawn. The building and the units
 # fill the same space, but each has its own style.

@@ -1,40 +1,22 @@
 #!/bin/sh
 # Runs each command on a tower of 10,000 flats, and on an outline with 100,000 corners.
 set -eu
+. "$(dirname "$0")/helpers.lib"
 
 # Writes 100 stories of 10 by 10 flats, each 10 m by 10 m by 3 m. Every other row is half a story
 # up, which leaves a pocket below or above each row. The first argument is where to cut each flat
 # in two, and the second is how far the very first flat reaches into the one behind it.
 tower() {
   awk -v cut="$1" -v reach="$2" '
-    function part(x0, x1, y0, y1, z0, z1) {
-      return sprintf("{\"floor\":%d,\"ceiling\":%d,\"outline\":[[%d,%d],[%d,%d],[%d,%d],[%d,%d]]}",
-        z0, z1, x0, y0, x1, y0, x1, y1, x0, y1)
-    }
     BEGIN {
-      printf "{\"building\":[%s],\"units\":[\n", part(0, 10000, 0, 10000, 0, 30150)
+      print "-", 0, 10000, 0, 10000, 0, 30150
       for (n = 0; n < 10000; n++) {
         x = n % 10 * 1000; y = int(n / 10) % 10 * 1000; z = int(n / 100) * 300 + n % 2 * 150
         back = y + 1000 + (n == 0 ? reach : 0)
-        printf "%s{\"name\":\"F%d\",\"kind\":\"apartment\",\"parts\":[%s,%s]}\n", n ? "," : "", n,
-          part(x, x + cut, y, back, z, z + 300), part(x + cut, x + 1000, y, back, z, z + 300)
+        print "F" n, x, x + cut, y, back, z, z + 300
+        print "F" n, x + cut, x + 1000, y, back, z, z + 300
       }
-      print "]}"
-    }'
-}
-
-# Runs the program with its output in the file out, and checks its exit code.
-run() {
-  expected_code=$1
-  shift
-  code=0
-  "$PROGRAM" "$@" > out || code=$?
-  [ "$code" = "$expected_code" ] || { echo "$*: ended with $code, not $expected_code"; exit 1; }
-}
-
-expect_lines() {
-  count=$(grep -cE -- "$2" out || true)
-  [ "$count" = "$1" ] || { echo "expected $1 lines like '$2', but got $count"; exit 1; }
+    }' | as_plan
 }
 
 tower 400 0 > tower.json

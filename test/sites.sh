@@ -1,7 +1,7 @@
 #!/bin/sh
 # Each command has to be quick on a roof with an annex, a hillside, a terrace and a car park.
 set -eu
-. "$(dirname "$0")/sites.lib"
+. "$(dirname "$0")/helpers.lib"
 
 annex() {
   awk 'BEGIN {

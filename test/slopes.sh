@@ -1,6 +1,10 @@
 #!/bin/sh
 # A slope in steps of 1 cm has to give the same reports however it's drawn, and give them quickly.
 set -eu
+. "$(dirname "$0")/helpers.lib"
+
+# Each run here needs about a second at most.
+max_seconds=10
 
 # Writes a building of 80 by 60 m that narrows in 3,000 steps, and one hall that fills it.
 #   $1  how it's drawn: in flat `layers`, in upright `bands` 1 cm wide, or by overlapping `contours`
@@ -41,11 +45,13 @@ hall() {
     }'
 }
 
-# Prints all three reports on a plan. Each needs about a second of processor time at most.
-reports() (
-  ulimit -t 10
-  "$PROGRAM" check "$1" && "$PROGRAM" boxes "$1" && "$PROGRAM" compare layers.json "$1"
-)
+# Prints all three reports on a plan.
+reports() {
+  for command in check boxes "compare layers.json"; do
+    run 0 $command "$1"
+    cat out
+  done
+}
 
 # Takes the last three arguments of `hall`.
 try_shape() {
@@ -54,9 +60,10 @@ try_shape() {
   [ "$(grep -c '"Hall"$' expected)" = 3000 ] || { echo "$*: expected a box for each step"; exit 1; }
 
   for style in contours bands; do
-    hall "$style" "$@" > drawn.json
-    reports drawn.json > out || { echo "$style $*: failed, or ran out of time"; exit 1; }
-    cmp -s expected out || { echo "$style $*: the reports differ from those of layers"; exit 1; }
+    drawn="$style-$1-$2.json"
+    hall "$style" "$@" > "$drawn"
+    reports "$drawn" > actual
+    cmp -s expected actual || { echo "$style $*: the reports differ from those of layers"; exit 1; }
   done
 }
 

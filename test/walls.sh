@@ -1,62 +1,30 @@
 #!/bin/sh
 # Runs each command with --walls on 10,000 flats that are drawn to their inner faces, and on a slope.
 set -eu
-
-part='
-  function part(x0, x1, y0, y1, z0, z1) {
-    return sprintf("{\"floor\":%d,\"ceiling\":%d,\"outline\":[[%d,%d],[%d,%d],[%d,%d],[%d,%d]]}",
-      z0, z1, x0, y0, x1, y0, x1, y1, x0, y1)
-  }'
+. "$(dirname "$0")/helpers.lib"
 
 # Writes 100 stories of 10 by 10 flats, with walls and slabs of 10 to 22 cm that don't line up. One
 # flat in the middle is forgotten. The argument is the letter that the flats' names begin with on
 # the lowest story.
 tower() {
-  awk -v letter="$1" "$part"'
-    BEGIN {
-      printf "{\"building\":[%s],\"units\":[\n", part(0, 10000, 0, 10000, 0, 30000)
-      for (n = 0; n < 10000; n++) {
-        if (n == 5055) continue
-        x = n % 10 * 1000; y = int(n / 10) % 10 * 1000; z = int(n / 100) * 300
-        printf "%s{\"name\":\"%s%d\",\"kind\":\"apartment\",\"parts\":[%s]}\n", n ? "," : "",
-          n < 100 ? letter : "F", n,
-          part(x + 5 + n % 7, x + 995 - n % 3, y + 5 + n % 11 % 7, y + 995 - n % 13 % 7,
-            z + 5 + n % 17 % 7, z + 295 - n % 19 % 7)
-      }
-      print "]}"
-    }'
+  awk -v letter="$1" 'BEGIN {
+    print "-", 0, 10000, 0, 10000, 0, 30000
+    for (n = 0; n < 10000; n++) {
+      if (n == 5055) continue
+      x = n % 10 * 1000; y = int(n / 10) % 10 * 1000; z = int(n / 100) * 300
+      name = (n < 100 ? letter : "F") n
+      print name, x + 5 + n % 7, x + 995 - n % 3, y + 5 + n % 11 % 7, y + 995 - n % 13 % 7,
+        z + 5 + n % 17 % 7, z + 295 - n % 19 % 7
+    }
+  }' | as_plan
 }
 
 # Writes a hipped roof in 3,000 steps of 1 cm, and a hall that's 10 cm inside it.
 attic() {
-  awk "$part"'
-    function print_parts(inset,    n) {
-      for (n = inset; n < 3000; n++) {
-        print (n > inset ? "," : "") part(n, 8000 - n, n, 6000 - n, 0, 300 + n - 2 * inset)
-      }
-    }
-    BEGIN {
-      print "{\"building\":["
-      print_parts(0)
-      print "],\"units\":[{\"name\":\"Hall\",\"kind\":\"common\",\"parts\":["
-      print_parts(10)
-      print "]}]}"
-    }'
-}
-
-# Runs the program with its output in the file out, and checks its exit code. Each run needs about
-# two seconds of processor time at most.
-run() {
-  expected_code=$1
-  shift
-  code=0
-  (ulimit -t 15; exec "$PROGRAM" "$@") > out || code=$?
-  [ "$code" = "$expected_code" ] || { echo "$*: ended with $code, not $expected_code"; exit 1; }
-}
-
-expect_lines() {
-  count=$(grep -cE -- "$2" out || true)
-  [ "$count" = "$1" ] || { echo "expected $1 lines like '$2', but got $count"; exit 1; }
+  awk 'BEGIN {
+    for (n = 0; n < 3000; n++) print "-", n, 8000 - n, n, 6000 - n, 0, 300 + n
+    for (n = 10; n < 3000; n++) print "Hall", n, 8000 - n, n, 6000 - n, 0, 280 + n
+  }' | as_plan
 }
 
 tower F > tower.json

@@ -1,10 +1,13 @@
-# What the scripts on the speed of whole sites share.
+# What the scripts share. Each starts in an empty folder, with the built program's path in $PROGRAM.
+
+# The processor time that one run may take. None needs more than about three seconds.
+max_seconds=15
 
 # Writes a plan from lines of "OWNER x0 x1 y0 y1 z0 z1". OWNER is `-` for the building, and each
 # unit's lines come together. If the argument is 1, x and y are swapped.
 as_plan() {
   cat > parts
-  awk -v swapped="$1" '
+  awk -v swapped="${1:-0}" '
     function corner(x, y) { return swapped ? "[" y "," x "]" : "[" x "," y "]" }
     function part() {
       return sprintf("{\"floor\":%d,\"ceiling\":%d,\"outline\":[%s,%s,%s,%s]}", $6, $7,
@@ -20,16 +23,20 @@ as_plan() {
     END { print "]}]}" }' parts parts
 }
 
-# Runs the program with its output in the file out, and checks its exit code. Each run needs about
-# three seconds of processor time at most.
+# Takes the exit code to expect, and the program's arguments. What it prints goes in the files out
+# and err.
 run() {
   expected_code=$1
   shift
   code=0
-  (ulimit -t 15; exec "$PROGRAM" "$@") > out || code=$?
-  [ "$code" = "$expected_code" ] || { echo "$*: ended with $code, not $expected_code"; exit 1; }
+  (ulimit -t $max_seconds; exec "$PROGRAM" "$@") > out 2> err || code=$?
+  if [ "$code" != "$expected_code" ]; then
+    echo "$*: ended with $code, not $expected_code: $(cat err)" >&2
+    exit 1
+  fi
 }
 
+# Takes how many lines of the last run's output have to match a pattern, and the pattern.
 expect_lines() {
   count=$(grep -cE -- "$2" out || true)
   [ "$count" = "$1" ] || { echo "expected $1 lines like '$2', but got $count"; exit 1; }
