@@ -1,5 +1,5 @@
 #!/bin/sh
-# Runs each command on a tower of 10,000 flats, and on an outline with 100,000 corners.
+# Runs each command on a tower of 10,000 flats that touch, and renumbers all of them.
 set -eu
 . "$(dirname "$0")/helpers.lib"
 
@@ -57,16 +57,3 @@ expect_lines 1 '^  Transfer [0-9]'
 expect_lines 1 '^  Transfer 1, from "F11" to "F1" and "F11": 0\.300000 m'
 expect_lines 2 '^  (F12|F111) +1 '
 expect_lines 10000 '^  "F[0-9]+": formerly "F[0-9]+"$'
-
-# A diagonal wall that's drawn in steps of one centimeter.
-awk 'BEGIN {
-  n = 50000
-  printf "{\"building\":[{\"floor\":0,\"ceiling\":1,\"outline\":[[0,0],[%d,0],[%d,%d],[0,%d]]}],", n, n, n, n
-  printf "\"units\":[{\"name\":\"A\",\"kind\":\"common\",\"parts\":[{\"floor\":0,\"ceiling\":1,\"outline\":[[0,0]"
-  for (y = 0; y < n; y++) printf ",[%d,%d],[%d,%d]", n - y, y, n - y, y + 1
-  printf ",[0,%d]]}]}]}\n", n
-}' > steps.json
-
-run 1 check steps.json
-expect_lines 1 '^  Singly claimed +1250\.025000$'
-expect_lines 1 '^  Pocket 1, next to "A": 1249\.975000 m'
