@@ -1,6 +1,6 @@
 // Turns a right-angled outline into boxes.
-import ./space { Box, Coordinate, Cube, Span, reach }
-import ./sweep { parts_of, present_at }
+import ./space { Box, Coordinate, Cube, Span }
+import ./strips { Side, Strip, is_closed, shows, winding_of }
 
 // x, and then y.
 pub type Corner = (Coordinate, Coordinate)
@@ -66,95 +66,39 @@ pub fn fill(corners: [Corner], heights: Span) -> List<Box> {
     }
   }
 
-  strips = enclosed_strips(corners)
-  prove every strip in strips { strip.0.winding == winding(corners, corner_of(strip)) } by {
-    prove is_over(strip, corner_of(strip))
+  found = enclosed_strips(corners)
+  prove every strip in found { strip.run.winding == winding(corners, corner_of(strip)) } by {
+    prove strip.is_over(corner_of(strip))
   }
 
   prove every cube: Cube {
-    winding(corners, cube) == 0 or any strip in strips { strip.0.winding == winding(corners, cube) }
+    winding(corners, cube) == 0
+      or any strip in found { strip.run.winding == winding(corners, cube) }
   }
 
-  (first, _) = strips.first() else fail Problem.encloses_nothing
-  if first.winding.abs() != 1 or strips.any(((run, _)) => run.winding != first.winding) {
+  turns = found.first()?.run.winding else fail Problem.encloses_nothing
+  if turns.abs() != 1 or found.any(strip => strip.run.winding != turns) {
     fail Problem.crosses_itself
   }
 
-  strips.map(((run, y)) => Box { x: run.x, y, z: heights })
+  found.map(strip => Box { x: strip.run.x, y: strip.y, z: heights })
 }
 
-// A stretch of a line that the outline winds around the same number of times.
-data Run { x: Span, winding: Int } where winding != 0
+spec fn corner_of(strip: Strip) -> Cube { Cube { x: strip.run.x.low, y: strip.y.low, z: 0 } }
 
-spec fn is_over(strip: (Run, Span), cube: Cube) -> Bool {
-  strip.0.x.has(cube.x) and strip.1.has(cube.y)
-}
-
-spec fn corner_of(strip: (Run, Span)) -> Cube { Cube { x: strip.0.x.low, y: strip.1.low, z: 0 } }
-
-fn enclosed_strips(corners: [Corner]) -> List<(Run, Span)> {
+fn enclosed_strips(corners: [Corner]) -> List<Strip> {
   claim succeeds == is_right_angled(corners)
   claim if succeeds {
     every cube: Cube { shows(result, cube, winding(corners, cube)) }
   }
 
-  sides = sides_along_y(corners)
-  strips = sweep.extrude(sides)
-  prove every cube: Cube { shows(strips, cube, winding(corners, cube)) } by {
-    if space.everywhere().y.has(cube.y) {
-      present = present_at(sides, cube.y)
-      sweep.sum_of_present(sides, cube.y, side => Int(side.turn))
-      sweep.sum_of_present(sides, cube.y, side => side.turn_left_of(cube))
-      runs = parts_of(present)
-      prove turns_left_of(present, cube) == winding(corners, cube)
-      prove runs.count(run => run.x.has(cube.x)) == Int(winding(corners, cube) != 0)
-      sweep.strips_match_parts(strips, cube.y, runs, run => run.x.has(cube.x))
-    } else {
-      prove winding(corners, cube) == 0
-    }
-  }
-
-  strips
-}
-
-// One strip is over the cube and has this winding, or none is if that's 0.
-spec fn shows(strips: [(Run, Span)], cube: Cube, times: Int) -> Bool {
-  strips.count(strip => is_over(strip, cube)) == Int(times != 0) and every strip in strips {
-    if is_over(strip, cube) { strip.0.winding == times }
-  }
-}
-
-// A side that runs along y. `turn` is what crossing it from the left adds to the number of times
-// that the outline winds around a point.
-data Side { x: Coordinate, y: Span, turn: i8 }
-
-Side is sweep.Swept {
-  fn span(self) -> Span { @y }
-  fn section(present: [Side]) -> List<Run> { enclosed_runs(present) }
-}
-
-spec fn Side.turn_left_of(self, cube: Cube) -> Int {
-  if @x <= cube.x { @turn } else { 0 }
-}
-
-spec fn turns_left_of(sides: [Side], cube: Cube) -> Int {
-  sides.sum(side => side.turn_left_of(cube))
+  strips.between(sides_along_y(corners))
 }
 
 fn sides_along_y(corners: [Corner]) -> List<Side> {
   claim succeeds == is_right_angled(corners)
   claim if succeeds {
-    every cube: Cube {
-      result.sum(side => if side.y.has(cube.y) { side.turn_left_of(cube) } else { 0 })
-        == winding(corners, cube)
-    }
-  }
-
-  // The outline is closed, so it crosses any line as often one way as the other.
-  claim if succeeds {
-    every cube: Cube {
-      result.sum(side => if side.y.has(cube.y) { Int(side.turn) } else { 0 }) == 0
-    }
+    is_closed(result) and every cube: Cube { winding_of(result, cube) == winding(corners, cube) }
   }
 
   var sides = List<Side>()
@@ -164,12 +108,11 @@ fn sides_along_y(corners: [Corner]) -> List<Side> {
     }
 
     invariant every cube: Cube {
-      sides.sum(side => if side.y.has(cube.y) { side.turn_left_of(cube) } else { 0 })
-        == range_list(0, at).sum(i => passing(corners, i, cube))
+      winding_of(sides, cube) == range_list(0, at).sum(i => passing(corners, i, cube))
     }
 
     invariant every cube: Cube {
-      sides.sum(side => if side.y.has(cube.y) { Int(side.turn) } else { 0 })
+      strips.turns_on_line(sides, cube.y)
         == if at == 0 {
           0
         } else {
@@ -186,65 +129,6 @@ fn sides_along_y(corners: [Corner]) -> List<Side> {
   }
 
   sides
-}
-
-// Goes along a line from left to right. The run that began at `low` ends where the winding changes,
-// which sides at the same x only do together.
-fn enclosed_runs(sides: [Side]) -> List<Run> {
-  claim if sides.sum(side => Int(side.turn)) == 0 {
-    every cube: Cube {
-      result.count(run => run.x.has(cube.x)) == Int(turns_left_of(sides, cube) != 0)
-    }
-  }
-
-  claim every run in result {
-    every cube: Cube {
-      if run.x.has(cube.x) { run.winding == turns_left_of(sides, cube) }
-    }
-  }
-
-  in_order = sides.sorted_by(side => side.x)
-  var runs = List<Run>(), turns = 0, winding = 0, low: Coordinate = -reach
-  for at, side in in_order {
-    invariant turns == in_order[..at].sum(passed => Int(passed.turn))
-    invariant if at < in_order.size { low <= in_order[at].x } else { winding == turns }
-    invariant every cube: Cube {
-      if low <= cube.x and (at == in_order.size or cube.x < in_order[at].x) {
-        turns_left_of(sides, cube) == winding
-      }
-    }
-
-    invariant every cube: Cube {
-      runs.count(run => run.x.has(cube.x)) == Int(cube.x < low and turns_left_of(sides, cube) != 0)
-    }
-
-    turns += side.turn
-    if in_order.get(at + 1) is some(next) and next.x == side.x { continue }
-
-    prove every cube: Cube {
-      if side.x <= cube.x and (at + 1 == in_order.size or cube.x < in_order[at + 1].x) {
-        turns_left_of(sides, cube) == turns
-      }
-    } by {
-      first_are_left(in_order, at + 1, cube)
-    }
-
-    if turns == winding { continue }
-    if winding != 0 { runs.push(Run { x: Span { low, high: side.x }, winding }) }
-    (winding, low) = (turns, side.x)
-  }
-
-  runs
-}
-
-proof fn first_are_left(sides: [Side], count: Int, cube: Cube) {
-  require 0 <= count <= sides.size, every i, side in sides { (i < count) == (side.x <= cube.x) }
-  decreases sides.size
-  claim turns_left_of(sides, cube) == sides[..count].sum(side => Int(side.turn))
-
-  if sides.size > 0 {
-    first_are_left(sides[..sides.size - 1], min(count, sides.size - 1), cube)
-  }
 }
 
 // This checks `winding` itself, on the one outline whose inside needs no definition.
