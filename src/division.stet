@@ -141,13 +141,16 @@ fn narrow<L: Key + Copy + Owned>(
     }
   }
 
-  var labels = copy settled
-  for extent in extents {
-    if extent.shape.fills(region) == true { labels.add(extent.label) }
+  var labels = copy settled, undecided = List<Extent<L>>()
+  for extent in take extents {
+    match extent.shape.coverage(region) {
+      :full => labels.add(extent.label)
+      :empty => {}
+      :undecided => undecided.push(extent)
+    }
   }
 
-  extents.retain(extent => extent.shape.fills(region) is none)
-  (labels, extents)
+  (labels, undecided)
 }
 
 fn split_all<L: Key + Copy + Owned>(

@@ -31,17 +31,17 @@ pub fn Shape.new(boxes: [Box]) -> Shape {
 
 pub fn Shape.is_empty(self) -> Bool { @vertices.is_empty() }
 
-// Says whether the shape has all of a region or none of it, unless it may have a face in there.
-pub fn Shape.fills(self, region: Box) -> Bool? {
-  claim if result is some(is_full) {
-    every cube: Cube {
-      if region.has(cube) { @has(cube) == is_full }
-    }
+// How much of a region a shape has. It's `undecided` if the shape may have a face in there.
+pub type Coverage = full | empty | undecided
+
+pub fn Shape.coverage(self, region: Box) -> Coverage {
+  claim every cube: Cube {
+    if region.has(cube) and result != :undecided { @has(cube) == (result == :full) }
   }
 
   Box { x, y, z } = region
   if @vertices.any(point => x.straddles(point.x) or y.straddles(point.y) or z.straddles(point.z)) {
-    return none
+    return :undecided
   }
 
   weight = @vertices.sum(point => if point.x <= x.low and point.y <= y.low and point.z <= z.low {
@@ -50,7 +50,7 @@ pub fn Shape.fills(self, region: Box) -> Bool? {
     0
   })
 
-  weight == 1
+  if weight == 1 { :full } else { :empty }
 }
 
 // Cuts the shape in two, and returns the lower half first.

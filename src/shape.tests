@@ -1,6 +1,8 @@
 import ./samples { SmallBox, Spot, Start, box, box_at, holds, small_spots }
 
-fn Shape.spots(self) -> List<Spot> { small_spots().filter(spot => @fills(box_at(spot)) == true) }
+fn Shape.spots(self) -> List<Spot> {
+  small_spots().filter(spot => @coverage(box_at(spot)) == :full)
+}
 
 fn Shape.in_order(self) -> List<Vertex> { @vertices.sorted_by(point => point.position()) }
 
