@@ -39,6 +39,9 @@ proof fn weight_is_shown(blocks: [Block], cube: Cube) {
   if blocks.size > 0 { weight_is_shown(blocks[..blocks.size - 1], cube) }
 }
 
+// This calls itself through `swept`, by way of `advance` and `take_touched`, but only with vertices
+// that lie on one stop. Those differ on one axis fewer, so it goes from a space to a plane and then
+// to a line, where it ends.
 pub fn of(vertices: [Vertex]) -> List<Block> {
   claim every cube: Cube {
     if space.everywhere().has(cube) { shows(result, cube, weight_at(vertices, cube)) }
@@ -46,11 +49,14 @@ pub fn of(vertices: [Vertex]) -> List<Block> {
 
   sorted = in_order(vertices)
   first = sorted.first() else return []
+
+  // The outermost sweep is the last to join blocks, so z has to come first, and then y. An axis on
+  // which the vertices don't differ is skipped: its one stop would bring them all back here.
   if sorted.any(point => point.z != first.z) { return swept(sorted, :z) }
   if sorted.any(point => point.y != first.y) { swept(sorted, :y) } else { runs(sorted) }
 }
 
-// Those that add to some cube, from the bottom up.
+// The vertices that add to some cube, from the bottom up. One at `reach` adds to none.
 fn in_order(vertices: [Vertex]) -> List<Vertex> {
   claim every cube: Cube {
     if space.everywhere().has(cube) { weight_at(result, cube) == weight_at(vertices, cube) }
@@ -213,10 +219,12 @@ fn advance(edit open: List<Block>, changes: [Vertex], axis: Axis, stop: Coordina
     weight_is_shown(touched, cube)
   }
 
+  // These all lie on the stop, but for the open blocks' far ends, which `in_order` drops.
   open.append(of(ahead))
   ended
 }
 
+// Takes out the open blocks that touch the space that changes at a stop.
 fn take_touched(edit open: List<Block>, changes: [Vertex]) -> List<Block> {
   claim every cube: Cube {
     count_at(result, cube) + count_at(open, cube) == count_at(old open, cube)

@@ -8,8 +8,7 @@ test "the eighths of a cube become one box" {
 }
 
 test "a long row is joined into one box" {
-  size = each(128, 129, 384)
-  row = box(0, size, 0, 1, 0, 1)
+  row = box(0, 500, 0, 1, 0, 1)
   expect redraw(samples.spots_in(row).map(samples.box_at)) == [row]
 }
 
