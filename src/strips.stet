@@ -49,7 +49,7 @@ pub fn between(sides: [Side]) -> List<Strip> {
       present = present_at(sides, cube.y)
       sum_of_present(sides, cube.y, side => Int(side.turn))
       sum_of_present(sides, cube.y, side => side.turn_left_of(cube))
-      runs = enclosed_runs(present)
+      runs = runs_of(present)
       prove turns_left_of(present, cube) == winding_of(sides, cube)
       prove runs.count(run => run.x.has(cube.x)) == Int(winding_of(sides, cube) != 0)
       strips_match_runs(strips, runs, cube)
@@ -84,8 +84,8 @@ spec fn copies_at(strips: [Strip], run: Run, at: Int) -> Int {
 fn sweep(sides: [Side]) -> List<Strip> {
   // The strips on any line are the runs there, once each.
   claim every at: Int {
-    enclosed_runs(present_at(sides, at)) returns _ and every run: Run {
-      copies_at(result, run, at) == Int(enclosed_runs(present_at(sides, at)).has(run))
+    runs_of(present_at(sides, at)) returns _ and every run: Run {
+      copies_at(result, run, at) == Int(runs_of(present_at(sides, at)).has(run))
     }
   }
 
@@ -103,12 +103,12 @@ fn sweep(sides: [Side]) -> List<Strip> {
     invariant identical(present, having(waiting, reached))
     invariant every _, low in began { low <= reached }
     invariant every strip in done { strip.y.high <= reached }
-    invariant enclosed_runs(present) returns _
-      and every run: Run { began.has(run) == enclosed_runs(present).has(run) }
+    invariant runs_of(present) returns _
+      and every run: Run { began.has(run) == runs_of(present).has(run) }
     invariant every at: Int {
       if at <= reached {
-        enclosed_runs(having(waiting, at)) returns _ and every run: Run {
-          so_far(done, began, run, at) == Int(enclosed_runs(having(waiting, at)).has(run))
+        runs_of(having(waiting, at)) returns _ and every run: Run {
+          so_far(done, began, run, at) == Int(runs_of(having(waiting, at)).has(run))
         }
       }
     }
@@ -127,7 +127,7 @@ fn sweep(sides: [Side]) -> List<Strip> {
     }
 
     advance(edit present, edit next, waiting, proof_only(reached), stop)
-    cut(edit done, edit began, enclosed_runs(present), stop)
+    cut(edit done, edit began, runs_of(present), stop)
     spec reached = stop
   }
 
@@ -279,10 +279,15 @@ spec fn turns_left_of(sides: [Side], cube: Cube) -> Int {
   sides.sum(side => side.turn_left_of(cube))
 }
 
+// No sides are present before the first stop or after the last. The sweep's proof needs to see that
+// there are no runs then, without knowing that `enclosed_runs` returns.
+fn runs_of(present: [Side]) -> List<Run> {
+  if present.is_empty() { [] } else { enclosed_runs(present) }
+}
+
 // Goes along a line from left to right. The run that began at `low` ends where the winding changes,
 // which sides at the same x only do together.
 fn enclosed_runs(sides: [Side]) -> List<Run> {
-  claim if sides.is_empty() { result.is_empty() }
   claim if sides.sum(side => Int(side.turn)) == 0 {
     every cube: Cube {
       result.count(run => run.x.has(cube.x)) == Int(turns_left_of(sides, cube) != 0)
