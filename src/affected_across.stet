@@ -2,10 +2,11 @@
 import ./affected { Affected, has_in_either, lists }
 import ./amendment { Amendment, Change, ChangeKey, Parcel, Version, changes_hands, keys_tell_apart }
 import ./crossings { Crossing, have_wall_between }
-import ./inspection { Thickness }
+import ./inspection
 import ./neighbors { Border }
 import ./space { Axis, Box, Cube, Span }
 import ./tidy
+import ./thickness
 
 // A transfer, a unit that it faces, and the direction in which it does.
 data Side { transfer: ChangeKey, name: Text, axis: Axis, is_unit_lower: Bool }
@@ -50,7 +51,7 @@ spec fn affects_in(
 
 // For each transfer, finds the units that have no part in it, and that its space faces in a
 // version in which it's claimed. A transfer that has none is left out.
-pub fn find(amendment: Amendment, thickest: Thickness) -> Affected {
+pub fn find(amendment: Amendment, thickest: thickness.Thickness) -> Affected {
   claim every change: Change {
     every name: Text {
       lists(result, change.key(), name)
@@ -92,7 +93,11 @@ fn measured(patches: [Patch]) -> Affected {
   found
 }
 
-fn patches_in(amendment: Amendment, version: Version, thickest: Thickness) -> List<Patch> {
+fn patches_in(
+  amendment: Amendment,
+  version: Version,
+  thickest: thickness.Thickness,
+) -> List<Patch> {
   claim every change: Change {
     every name: Text {
       has_patch(result, change.key(), name)

@@ -2,14 +2,15 @@
 import ./affected { Affected }
 import ./affected_across
 import ./amendment { Amendment, Difference, KindChange, is_only_redrawn }
-import ./inspection { Thickness }
+import ./inspection
 import ./plan { Plan, Unit }
 import ./renaming { Renaming }
 import ./wording { columns, cubic_meters, finding, holder, section }
+import ./thickness
 
 // Returns none if the two versions differ only in how they're drawn. The amendment's earlier plan
 // has the new names already.
-pub fn write(amendment: Amendment, renamings: [Renaming], walls: Thickness?) -> Text? {
+pub fn write(amendment: Amendment, renamings: [Renaming], walls: thickness.Thickness?) -> Text? {
   proved require amendment.before.has_distinct_names()
   claim (result is none)
     == (renamings.is_empty() and is_only_redrawn(amendment.before, amendment.after))

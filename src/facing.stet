@@ -1,10 +1,11 @@
 // Finds the units that face each other across a wall or a slab.
 import ./crossings { Crossing, have_wall_between }
-import ./inspection { Thickness }
+import ./inspection
 import ./neighbors { Border }
 import ./plan { Plan }
 import ./register { Lot, Register }
 import ./space { Cube }
+import ./thickness
 
 // `thinnest` is the shortest crossing, in centimeters.
 pub data Facing { border: Border, thinnest: Int }
@@ -34,7 +35,10 @@ spec fn is_within(found: Map<(Text, Text), Facing>, one: Text, other: Text, limi
 }
 
 // The keys are a unit and one that it faces, so each pair is there both ways round.
-pub fn between_units(register: Register, thickest: Thickness) -> Map<(Text, Text), Facing> {
+pub fn between_units(
+  register: Register,
+  thickest: thickness.Thickness,
+) -> Map<(Text, Text), Facing> {
   // No pair is missed or made up.
   claim every one: Text {
     every other: Text {

@@ -1,39 +1,31 @@
 // Divides a building's unassigned space into walls and pockets.
 import ./cover
 import ./plan { Holding, Plan }
+import ./probe { fits_between, is_in_probe, rooms_between }
 import ./register { Region, Register }
-import ./space { Box, Cube, Span, reach, takes_in }
+import ./space { Box, Cube, takes_in }
 import ./tidy
-
-// The thickest wall or slab to expect, in centimeters.
-pub type Thickness = Int where 1 <= it <= 200, "must be a whole number from 1 to 200"
-
-// `cube` is in the block that begins at `corner`, and whose edges are `thickest` + 1 long.
-spec fn is_in_block(corner: Cube, thickest: Int, cube: Cube) -> Bool {
-  corner.x <= cube.x <= corner.x + thickest
-    and corner.y <= cube.y <= corner.y + thickest
-    and corner.z <= cube.z <= corner.z + thickest
-}
+import ./thickness
 
 spec fn has_room_at(plan: Plan, corner: Cube, thickest: Int) -> Bool {
   every cube: Cube {
-    if is_in_block(corner, thickest, cube) { plan.has_status(cube, :unassigned) }
+    if is_in_probe(corner, thickest, cube) { plan.has_status(cube, :unassigned) }
   }
 }
 
-pub spec fn is_pocket(plan: Plan, thickest: Thickness?, cube: Cube) -> Bool {
+pub spec fn is_pocket(plan: Plan, thickest: thickness.Thickness?, cube: Cube) -> Bool {
   limit = thickest else return plan.has_status(cube, :unassigned)
   any corner: Cube {
-    is_in_block(corner, limit, cube) and has_room_at(plan, corner, limit)
+    is_in_probe(corner, limit, cube) and has_room_at(plan, corner, limit)
   }
 }
 
-pub spec fn is_wall(plan: Plan, thickest: Thickness?, cube: Cube) -> Bool {
+pub spec fn is_wall(plan: Plan, thickest: thickness.Thickness?, cube: Cube) -> Bool {
   plan.has_status(cube, :unassigned) and not is_pocket(plan, thickest, cube)
 }
 
 // If no walls are expected, this is the same as `Plan.is_sound`.
-pub spec fn is_sound_but_for_walls(plan: Plan, thickest: Thickness?) -> Bool {
+pub spec fn is_sound_but_for_walls(plan: Plan, thickest: thickness.Thickness?) -> Bool {
   every cube: Cube {
     not plan.has_status(cube, :disputed)
       and not plan.has_status(cube, :outside)
@@ -44,7 +36,7 @@ pub spec fn is_sound_but_for_walls(plan: Plan, thickest: Thickness?) -> Bool {
 // If `thickest` is none, no walls are expected, and all unassigned space is in `pockets`.
 pub type Inspection {
   pub readonly register: Register,
-  pub readonly thickest: Thickness?,
+  pub readonly thickest: thickness.Thickness?,
   pub readonly walls: List<Box>,
   pub readonly pockets: List<Box>,
 }
@@ -56,7 +48,7 @@ pub type Inspection {
     @pockets.count(box => box.has(cube)) == Int(is_pocket(@register.plan, @thickest, cube))
   }
 
-pub fn Inspection.new(take register: Register, thickest: Thickness?) -> Inspection {
+pub fn Inspection.new(take register: Register, thickest: thickness.Thickness?) -> Inspection {
   claim identical(result.register, old register) and result.thickest == thickest
 
   (walls, pockets) = if thickest is some(limit) {
@@ -76,7 +68,7 @@ fn unassigned_boxes(register: Register) -> List<Box> {
   register.lots_with(:unassigned).map(lot => lot.box)
 }
 
-fn walls_and_pockets(plan: Plan, thickest: Thickness) -> (List<Box>, List<Box>) {
+fn walls_and_pockets(plan: Plan, thickest: thickness.Thickness) -> (List<Box>, List<Box>) {
   claim every cube: Cube {
     result.0.count(box => box.has(cube)) == Int(is_wall(plan, thickest, cube))
   }
@@ -99,7 +91,7 @@ fn walls_and_pockets(plan: Plan, thickest: Thickness) -> (List<Box>, List<Box>) 
 }
 
 // Each unassigned cube is wall or pocket, and not both, and no other cube is either.
-pub proof fn make_up_unassigned(plan: Plan, thickest: Thickness?) {
+pub proof fn make_up_unassigned(plan: Plan, thickest: thickness.Thickness?) {
   claim every cube: Cube {
     Int(is_wall(plan, thickest, cube)) + Int(is_pocket(plan, thickest, cube))
       == Int(plan.has_status(cube, :unassigned))
@@ -175,82 +167,4 @@ fn obstacles_in(plan: Plan) -> List<Box> {
   }
 
   outdoors + claimed
-}
-
-spec fn fits_between(obstacles: [Box], corner: Cube, thickest: Int) -> Bool {
-  every cube: Cube {
-    if is_in_block(corner, thickest, cube) {
-      space.everywhere().has(cube) and not takes_in(obstacles, cube)
-    }
-  }
-}
-
-// The space of all the blocks that fit between the obstacles, as boxes that may overlap. A block
-// fits unless its lowest corner is in an obstacle, or up to `thickest` before one.
-fn rooms_between(obstacles: [Box], thickest: Thickness) -> List<Box> {
-  claim every cube: Cube {
-    takes_in(result, cube) == any corner: Cube {
-      is_in_block(corner, thickest, cube) and fits_between(obstacles, corner, thickest)
-    }
-  }
-
-  span = Span { low: -reach, high: reach - thickest }
-  blocked = obstacles.map(box => corners_of_blocks_in(box, thickest))
-  within = Box { x: span, y: span, z: span }
-  corners = cover.uncovered(within, blocked)
-  prove every corner: Cube {
-    takes_in(corners, corner) == fits_between(obstacles, corner, thickest)
-  } by {
-    // A block that fits has its far corner in range too.
-    far = Cube { x: corner.x + thickest, y: corner.y + thickest, z: corner.z + thickest }
-    prove is_in_block(corner, thickest, corner) and is_in_block(corner, thickest, far)
-    prove if fits_between(obstacles, corner, thickest) { within.has(corner) }
-  }
-
-  corners.map(box => blocks_from(box, thickest))
-}
-
-// The corners of the blocks that reach into a box. No block begins beyond `reach`.
-fn corners_of_blocks_in(box: Box, thickest: Thickness) -> Box {
-  claim every corner: Cube {
-    if space.everywhere().has(corner) {
-      result.has(corner) == any cube: Cube { box.has(cube) and is_in_block(corner, thickest, cube) }
-    }
-  } by {
-    first = Cube {
-      x: max(corner.x, box.x.low),
-      y: max(corner.y, box.y.low),
-      z: max(corner.z, box.z.low),
-    }
-
-    prove if result.has(corner) { box.has(first) and is_in_block(corner, thickest, first) }
-  }
-
-  Box {
-    x: Span { ..box.x, low: max(box.x.low - thickest, -reach) },
-    y: Span { ..box.y, low: max(box.y.low - thickest, -reach) },
-    z: Span { ..box.z, low: max(box.z.low - thickest, -reach) },
-  }
-}
-
-// The space of the blocks whose corners are in a box.
-fn blocks_from(corners: Box, thickest: Thickness) -> Box {
-  claim every cube: Cube {
-    result.has(cube)
-      == any corner: Cube { corners.has(corner) and is_in_block(corner, thickest, cube) }
-  } by {
-    last = Cube {
-      x: min(cube.x, corners.x.high - 1),
-      y: min(cube.y, corners.y.high - 1),
-      z: min(cube.z, corners.z.high - 1),
-    }
-
-    prove if result.has(cube) { corners.has(last) and is_in_block(last, thickest, cube) }
-  }
-
-  Box {
-    x: Span { ..corners.x, high: corners.x.high + thickest },
-    y: Span { ..corners.y, high: corners.y.high + thickest },
-    z: Span { ..corners.z, high: corners.z.high + thickest },
-  }
 }

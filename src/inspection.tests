@@ -1,8 +1,9 @@
 import ./model { Shell, Sketch, Thin }
 import ./samples { Spot, box, plan_of, small_spots, spots_in }
-import ./space { Axis }
+import ./space { Axis, Span, reach }
+import ./thickness
 
-fn inspect(building: Box, claimed: List<Box>, thickest: Thickness?) -> Inspection {
+fn inspect(building: Box, claimed: List<Box>, thickest: thickness.Thickness?) -> Inspection {
   Inspection(Register(plan_of(claimed.map(part => ("a", part)), [building])), thickest)
 }
 
@@ -21,7 +22,7 @@ test "a gap as thick as the thickest wall is wall, and one that's a centimeter t
   }
 }
 
-test "the open air gives a block no room, even at the ends of the range" {
+test "the open air gives a probe no room, even at the ends of the range" {
   building = each(box(-reach, 61 - reach, 0, 99, 0, 99), box(reach - 61, reach, 0, 99, 0, 99))
   (low, high) = (building.x.low, building.x.high)
   flat = each(box(low, low + 30, 0, 99, 0, 99), box(high - 30, high, 0, 99, 0, 99))
@@ -30,7 +31,7 @@ test "the open air gives a block no room, even at the ends of the range" {
   expect inspect(building, [flat], 31).pockets.is_empty()
 }
 
-test "walls and pockets are what trying a block at each spot finds" (
+test "walls and pockets are what trying a probe at each spot finds" (
   sketch: Sketch,
   shell: Shell,
   thickest: Thin,
@@ -39,8 +40,8 @@ test "walls and pockets are what trying a block at each spot finds" (
   free = Set.of(small_spots().filter(spot => drawn.is_unassigned(spot)))
   var roomy = Set<Spot>()
   for (x, y, z) in free {
-    block = spots_in(box(x, x + thickest + 1, y, y + thickest + 1, z, z + thickest + 1))
-    if block.all(spot => free.has(spot)) { roomy.extend(block) }
+    probe = spots_in(box(x, x + thickest + 1, y, y + thickest + 1, z, z + thickest + 1))
+    if probe.all(spot => free.has(spot)) { roomy.extend(probe) }
   }
 
   found = Inspection(Register(drawn.plan()), thickest)

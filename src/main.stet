@@ -5,12 +5,13 @@ import ./amendment { Amendment, is_only_redrawn }
 import ./boxes_report
 import ./check_report
 import ./compare_report
-import ./inspection { Inspection, Thickness, is_sound_but_for_walls }
+import ./inspection { Inspection, is_sound_but_for_walls }
 import ./plan { Plan }
 import ./plan_file
 import ./register { Register }
 import ./renaming { Renaming }
 import ./volumes
+import ./thickness
 
 // Checks who claims each part of a building. Plans are JSON files, in centimeters.
 type Command =
@@ -20,11 +21,13 @@ type Command =
   | compare(before: cli.File, after: cli.File, CompareOptions)
 
 data Options {
-  walls: Thickness?,  // the thickest wall or slab to expect between inner faces, from 1 to 200
+  // the thickest wall or slab to expect between inner faces, from 1 to 200
+  walls: thickness.Thickness?,
 }
 
 data CompareOptions {
-  walls: Thickness?,  // the thickest wall or slab to expect between inner faces, from 1 to 200
+  // the thickest wall or slab to expect between inner faces, from 1 to 200
+  walls: thickness.Thickness?,
   renamed: List<cli.AnyText>,  // the unit called OLD in BEFORE is called NEW in AFTER
 }
 
@@ -44,7 +47,7 @@ data Refused { message: Text }
 
 data Report { text: Text, exit: Exit }
 
-spec fn Report.is_verdict_on(self, plan: Plan, walls: Thickness?) -> Bool {
+spec fn Report.is_verdict_on(self, plan: Plan, walls: thickness.Thickness?) -> Bool {
   passes = if walls is none { plan.is_sound() } else { is_sound_but_for_walls(plan, walls) }
   @exit.code == if passes { 0 } else { 1 }
 }
@@ -92,7 +95,7 @@ fn compare(
   take before: Plan,
   take after: Plan,
   renamings: [Renaming],
-  walls: Thickness?,
+  walls: thickness.Thickness?,
 ) -> Report {
   proved require before.has_distinct_names()
   claim succeeds == renaming.can_apply(renamings, old before, old after)
