@@ -33,19 +33,20 @@ pub spec fn is_sound_but_for_walls(plan: Plan, thickest: thickness.Thickness?) -
   }
 }
 
-// If `thickest` is none, no walls are expected, and all unassigned space is in `pockets`.
+// If `thickest` is none, no walls are expected, and all unassigned space is in `pocket_boxes`.
+// Those are loose boxes, which pockets.stet joins into pockets.
 pub type Inspection {
   pub readonly register: Register,
   pub readonly thickest: thickness.Thickness?,
-  pub readonly walls: List<Box>,
-  pub readonly pockets: List<Box>,
+  pub readonly wall_boxes: List<Box>,
+  pub readonly pocket_boxes: List<Box>,
 }
   claim every cube: Cube {
-    @walls.count(box => box.has(cube)) == Int(is_wall(@register.plan, @thickest, cube))
+    @wall_boxes.count(box => box.has(cube)) == Int(is_wall(@register.plan, @thickest, cube))
   }
 
   claim every cube: Cube {
-    @pockets.count(box => box.has(cube)) == Int(is_pocket(@register.plan, @thickest, cube))
+    @pocket_boxes.count(box => box.has(cube)) == Int(is_pocket(@register.plan, @thickest, cube))
   }
 
 pub fn Inspection.new(take register: Register, thickest: thickness.Thickness?) -> Inspection {
@@ -57,7 +58,7 @@ pub fn Inspection.new(take register: Register, thickest: thickness.Thickness?) -
     (List<Box>(), unassigned_boxes(register))
   }
 
-  Inspection { register, thickest, walls, pockets }
+  Inspection { register, thickest, wall_boxes: walls, pocket_boxes: pockets }
 }
 
 fn unassigned_boxes(register: Register) -> List<Box> {
@@ -120,10 +121,15 @@ pub fn Inspection.regions(self) -> List<Region> {
 
   claimed =
     @register.regions(:singly_claimed) + @register.regions(:disputed) + @register.regions(:outside)
-  walls = unassigned_region(@walls, is_wall: true)
-  pockets = unassigned_region(@pockets, is_wall: false)
-  prove every cube: Cube { takes_in(@walls, cube) == is_wall(plan, @thickest, cube) }
-  prove every cube: Cube { takes_in(@pockets, cube) == is_pocket(plan, @thickest, cube) }
+  walls = unassigned_region(@wall_boxes, is_wall: true)
+  pockets = unassigned_region(@pocket_boxes, is_wall: false)
+  prove every cube: Cube {
+    takes_in(@wall_boxes, cube) == is_wall(plan, @thickest, cube)
+  }
+
+  prove every cube: Cube {
+    takes_in(@pocket_boxes, cube) == is_pocket(plan, @thickest, cube)
+  }
 
   claimed + walls + pockets
 }

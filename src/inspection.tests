@@ -16,9 +16,9 @@ test "a gap as thick as the thickest wall is wall, and one that's a centimeter t
 
   found = inspect(building, [slice, rest], thickest)
   if gap.along(axis).length() == thickest {
-    expect tidy.redraw(found.walls) == [gap] and found.pockets.is_empty()
+    expect tidy.redraw(found.wall_boxes) == [gap] and found.pocket_boxes.is_empty()
   } else {
-    expect found.pockets == [gap] and found.walls.is_empty()
+    expect found.pocket_boxes == [gap] and found.wall_boxes.is_empty()
   }
 }
 
@@ -27,8 +27,8 @@ test "the open air gives a probe no room, even at the ends of the range" {
   (low, high) = (building.x.low, building.x.high)
   flat = each(box(low, low + 30, 0, 99, 0, 99), box(high - 30, high, 0, 99, 0, 99))
 
-  expect inspect(building, [flat], 30).pockets.sum(part => part.volume()) == 31 * 99 * 99
-  expect inspect(building, [flat], 31).pockets.is_empty()
+  expect inspect(building, [flat], 30).pocket_boxes.sum(part => part.volume()) == 31 * 99 * 99
+  expect inspect(building, [flat], 31).pocket_boxes.is_empty()
 }
 
 test "walls and pockets are what trying a probe at each spot finds" (
@@ -45,8 +45,8 @@ test "walls and pockets are what trying a probe at each spot finds" (
   }
 
   found = Inspection(Register(drawn.plan()), thickest)
-  expect found.pockets.flat_map(spots_in).sorted() == roomy.keys().sorted()
-  expect found.walls.flat_map(spots_in).sorted() == free.difference(roomy).keys().sorted()
+  expect found.pocket_boxes.flat_map(spots_in).sorted() == roomy.keys().sorted()
+  expect found.wall_boxes.flat_map(spots_in).sorted() == free.difference(roomy).keys().sorted()
 }
 
 test "each spot is in one box of one region" (sketch: Sketch, thickest: Thin?) {

@@ -17,7 +17,7 @@ pub fn find(inspection: Inspection) -> List<Pocket> {
       == Int(is_pocket(inspection.register.plan, inspection.thickest, cube))
   }
 
-  free = inspection.pockets[..]
+  free = inspection.pocket_boxes[..]
   claimed = inspection.register.claimed_lots()
   var joined = UnionFind.new(), touching = List.filled(free.size, List<Text>())
   for contact in faces.contacts(free + claimed.map(lot => lot.box)) {

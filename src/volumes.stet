@@ -48,8 +48,8 @@ pub fn of_building(inspection: Inspection) -> Volumes {
     singly_claimed: with_status(register, :singly_claimed),
     disputed: with_status(register, :disputed),
     unassigned: with_status(register, :unassigned),
-    walls: inspection.walls.sum(box => box.volume()),
-    pockets: inspection.pockets.sum(box => box.volume()),
+    walls: inspection.wall_boxes.sum(box => box.volume()),
+    pockets: inspection.pocket_boxes.sum(box => box.volume()),
     outside: with_status(register, :outside),
     building: register.lots.filter(lot => lot.holding.is_inside).sum(lot => lot.box.volume()),
   }
@@ -85,23 +85,24 @@ proof fn statuses_add_up(lots: [Lot]) {
 
 proof fn walls_and_pockets_add_up(inspection: Inspection) {
   spec plan = inspection.register.plan
-  spec walls = inspection.walls.sum(box => box.volume())
-  spec pockets = inspection.pockets.sum(box => box.volume())
+  spec walls = inspection.wall_boxes.sum(box => box.volume())
+  spec pockets = inspection.pocket_boxes.sum(box => box.volume())
   claim walls == cubes_where(cube => is_wall(plan, inspection.thickest, cube))
   claim pockets == cubes_where(cube => is_pocket(plan, inspection.thickest, cube))
   claim walls + pockets == cubes_with(plan, :unassigned)
   claim (pockets > 0) == any cube: Cube { is_pocket(plan, inspection.thickest, cube) }
 
   make_up_unassigned(plan, inspection.thickest)
-  prove (inspection.walls + inspection.pockets).sum(box => box.volume()) == walls + pockets
-  measure.tiles_add_up(inspection.walls, cube => is_wall(plan, inspection.thickest, cube))
-  measure.tiles_add_up(inspection.pockets, cube => is_pocket(plan, inspection.thickest, cube))
+  prove (inspection.wall_boxes + inspection.pocket_boxes).sum(box => box.volume())
+    == walls + pockets
+  measure.tiles_add_up(inspection.wall_boxes, cube => is_wall(plan, inspection.thickest, cube))
+  measure.tiles_add_up(inspection.pocket_boxes, cube => is_pocket(plan, inspection.thickest, cube))
   measure.tiles_add_up(
-    inspection.walls + inspection.pockets,
+    inspection.wall_boxes + inspection.pocket_boxes,
     cube => plan.has_status(cube, :unassigned),
   )
   measure.some_space_has_volume(
-    inspection.pockets,
+    inspection.pocket_boxes,
     cube => is_pocket(plan, inspection.thickest, cube),
   )
 }
