@@ -1,19 +1,17 @@
 // The output of `register boxes`.
 import unicode
-import ./inspection { Inspection }
-import ./register { Region }
+import ./listing { Listing }
 import ./wording { cubic_meters, holder, range }
 
-pub fn write(inspection: Inspection) -> Text {
-  boxes = inspection.regions().flat_map(region => region.boxes.map(box => (box, label(region))))
+pub fn write(listing: Listing) -> Text {
+  var boxes =
+    listing.regions.flat_map(region => region.boxes.map(box => (box, holder(region.holding))))
+  for box in listing.walls { boxes.push((box, "nobody (wall)")) }
+
   var rows: List<List<Text>> = [["x (cm)", "y (cm)", "z (cm)", "m³", "Claimed by"]]
   for (box, who) in boxes.sorted_by(((box, _)) => box.position()) {
     rows.push([range(box.x), range(box.y), range(box.z), cubic_meters(box.volume()), who])
   }
 
   unicode.format_table(rows, [:left, :left, :left, :right, :left])
-}
-
-fn label(region: Region) -> Text {
-  if region.is_wall { "nobody (wall)" } else { holder(region.holding) }
 }

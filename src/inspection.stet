@@ -1,8 +1,8 @@
 // Divides a building's unassigned space into walls and pockets.
 import ./cover
-import ./plan { Holding, Plan }
+import ./plan { Plan }
 import ./probe { fits_between, is_in_probe, rooms_between }
-import ./register { Region, Register }
+import ./register { Register }
 import ./space { Box, Cube, takes_in }
 import ./tidy
 import ./thickness
@@ -97,64 +97,6 @@ pub proof fn make_up_unassigned(plan: Plan, thickest: thickness.Thickness?) {
     Int(is_wall(plan, thickest, cube)) + Int(is_pocket(plan, thickest, cube))
       == Int(plan.has_status(cube, :unassigned))
   }
-}
-
-// The regions' boxes don't depend on how the plan was drawn.
-pub fn Inspection.regions(self) -> List<Region> {
-  spec plan = @register.plan
-
-  // Whatever is in the building or is claimed is in exactly one box, and nothing else is in any.
-  claim every cube: Cube {
-    result.sum(region => region.boxes.count(box => box.has(cube)))
-      == Int(plan.is_inside(cube) or plan.is_claimed(cube))
-  }
-
-  // A region has some space, names exactly the units that claim it, and says whether it's wall.
-  claim every region in result { not region.boxes.is_empty() }
-  claim every region in result {
-    every cube: Cube {
-      if takes_in(region.boxes, cube) {
-        region.holding.describes(plan, cube) and region.is_wall == is_wall(plan, @thickest, cube)
-      }
-    }
-  }
-
-  claimed =
-    @register.regions(:singly_claimed) + @register.regions(:disputed) + @register.regions(:outside)
-  walls = unassigned_region(@wall_boxes, is_wall: true)
-  pockets = unassigned_region(@pocket_boxes, is_wall: false)
-  prove every cube: Cube {
-    takes_in(@wall_boxes, cube) == is_wall(plan, @thickest, cube)
-  }
-
-  prove every cube: Cube {
-    takes_in(@pocket_boxes, cube) == is_pocket(plan, @thickest, cube)
-  }
-
-  claimed + walls + pockets
-}
-
-// There's none if there are no boxes.
-fn unassigned_region(boxes: [Box], is_wall: Bool) -> List<Region> {
-  claim every cube: Cube {
-    result.sum(region => region.boxes.count(box => box.has(cube))) == Int(takes_in(boxes, cube))
-  }
-
-  claim every region in result {
-    not region.boxes.is_empty()
-      and region.is_wall == is_wall
-      and region.holding.is_inside
-      and region.holding.claimants.is_empty()
-  }
-
-  claim every region in result {
-    every cube: Cube { takes_in(region.boxes, cube) == takes_in(boxes, cube) }
-  }
-
-  if boxes.is_empty() { return [] }
-  prove takes_in(boxes, boxes[0].corner())
-  nobody = Holding { is_inside: true, claimants: Set() }
-  [Region { holding: nobody, boxes: tidy.redraw(boxes), is_wall }]
 }
 
 // All the space that isn't unassigned.

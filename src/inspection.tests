@@ -48,14 +48,3 @@ test "walls and pockets are what trying a probe at each spot finds" (
   expect found.pocket_boxes.flat_map(spots_in).sorted() == roomy.keys().sorted()
   expect found.wall_boxes.flat_map(spots_in).sorted() == free.difference(roomy).keys().sorted()
 }
-
-test "each spot is in one box of one region" (sketch: Sketch, thickest: Thin?) {
-  regions = Inspection(Register(sketch.plan()), thickest).regions()
-  listed =
-    regions.flat_map(region => region.boxes.flat_map(spots_in).map(spot => (spot, region.holding)))
-  expect listed.sorted_by(((spot, _)) => spot)
-    == small_spots()
-      .sorted()
-      .filter(spot => sketch.is_inside(spot) or sketch.claimants(spot).size > 0)
-      .map(spot => (spot, sketch.holding(spot)))
-}

@@ -6,6 +6,7 @@ import ./boxes_report
 import ./check_report
 import ./compare_report
 import ./inspection { Inspection, is_sound_but_for_walls }
+import ./listing { Listing }
 import ./plan { Plan }
 import ./plan_file
 import ./register { Register }
@@ -141,7 +142,7 @@ fn run(command: Command) -> Report {
   match command {
     :check(file, options) => check(inspect(file, options))
     :boxes(file, options) => Report {
-      text: boxes_report.write(inspect(file, options)),
+      text: boxes_report.write(Listing(inspect(file, options))),
       exit: :all_clear,
     }
     :compare(before, after, options) => {

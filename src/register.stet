@@ -90,8 +90,8 @@ pub fn Register.lots_with(self, status: Status) -> List<Lot> {
   @lots.filter(lot => lot.holding.status() == status)
 }
 
-// All the space that has one holding. Unassigned space makes two regions, if some of it is wall.
-pub data Region { holding: Holding, boxes: List<Box>, is_wall: Bool = false }
+// All the space that has one holding.
+pub data Region { holding: Holding, boxes: List<Box> }
 
 // The regions and their boxes are lowest first, and don't depend on how the plan was drawn.
 pub fn Register.regions(self, status: Status) -> List<Region> {
@@ -102,7 +102,7 @@ pub fn Register.regions(self, status: Status) -> List<Region> {
   }
 
   // A region has some space, and names exactly the units that claim it.
-  claim every region in result { not region.boxes.is_empty() and not region.is_wall }
+  claim every region in result { not region.boxes.is_empty() }
   claim every region in result {
     every cube: Cube {
       if takes_in(region.boxes, cube) {
