@@ -19,22 +19,21 @@ type Command =
   | check(plan: cli.File, Options)  // report volumes, conflicts, and shared walls and floors
   | boxes(plan: cli.File, Options)  // list the building's boxes, and who claims each
   // list transfers, and the neighbors that they affect
-  | compare(before: cli.File, after: cli.File, CompareOptions)
+  | compare(before: cli.File, after: cli.File, Options, CompareOptions)
 
+// The options that every command takes.
 data Options {
   // the thickest wall or slab to expect between inner faces, from 1 to 200
   walls: thickness.Thickness?,
 }
 
 data CompareOptions {
-  // the thickest wall or slab to expect between inner faces, from 1 to 200
-  walls: thickness.Thickness?,
   renamed: List<cli.AnyText>,  // the unit called OLD in BEFORE is called NEW in AFTER
 }
 
 Command is cli.Cli
 Options is cli.Cli { walls as "--walls CM" }
-CompareOptions is cli.Cli { walls as "--walls CM", renamed as "--renamed OLD=NEW" }
+CompareOptions is cli.Cli { renamed as "--renamed OLD=NEW" }
 
 table Exit    | code: u8 {
   all_clear   | 0
@@ -129,12 +128,12 @@ fn run(command: Command) -> Report {
     }
   }
 
-  claim if succeeds and command is :compare(old_file, new_file, options) {
+  claim if succeeds and command is :compare(old_file, new_file, _, compare_options) {
     any read_plan(one) returned was {
       any read_plan(other) returned now {
         identical(one, old_file)
           and identical(other, new_file)
-          and result.is_verdict_on_change(was, now, not options.renamed.is_empty())
+          and result.is_verdict_on_change(was, now, not compare_options.renamed.is_empty())
       }
     }
   }
@@ -145,8 +144,8 @@ fn run(command: Command) -> Report {
       text: boxes_report.write(Listing(inspect(file, options))),
       exit: :all_clear,
     }
-    :compare(before, after, options) => {
-      renamings = read_renamings(options.renamed)
+    :compare(before, after, options, compare_options) => {
+      renamings = read_renamings(compare_options.renamed)
       compare(read_plan(before), read_plan(after), renamings, options.walls)
     }
   }
