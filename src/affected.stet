@@ -1,10 +1,10 @@
-// Finds the neighbors that an amendment affects.
-import ./amendment { Amendment, Change, ChangeKey, Parcel, changes_hands, keys_tell_apart }
-import ./faces { Contact, are_beside }
+// The rule for who's affected by a transfer: any unit on the other side of its space that has no
+// part in it. affected_beside.stet applies it at shared faces, and affected_across.stet at walls.
+import ./amendment { Amendment, Change, ChangeKey, Parcel, Version }
 import ./neighbors { Border }
-import ./space { Cube }
+import ./space { Axis, Cube }
 
-// Each transfer's neighbors, by name.
+// The units that each transfer affects, by name. A transfer that affects none is left out.
 pub type Affected = Map<ChangeKey, Map<Text, Border>>
 
 pub spec fn lists(affected: Affected, key: ChangeKey, name: Text) -> Bool {
@@ -15,149 +15,100 @@ pub spec fn has_in_either(amendment: Amendment, name: Text, cube: Cube) -> Bool 
   amendment.before.gives(name, cube) or amendment.after.gives(name, cube)
 }
 
-// The cube changes hands as `change` says, and the unit has no part in it, but has a cube beside
-// it.
-spec fn affects_at(
-  amendment: Amendment,
-  change: Change,
+// A transfer, a unit that it affects, and the direction in which it does.
+pub data Effect { transfer: ChangeKey, name: Text, axis: Axis, is_unit_lower: Bool }
+
+pub spec fn Effect.is_of(self, key: ChangeKey, name: Text) -> Bool {
+  @transfer == key and @name == name
+}
+
+pub spec fn includes(effects: [Effect], key: ChangeKey, name: Text) -> Bool {
+  any effect in effects { effect.is_of(key, name) }
+}
+
+pub fn add(edit found: Affected, effect: Effect, area: i128) {
+  claim every key: ChangeKey {
+    every name: Text {
+      lists(found, key, name) == (lists(old found, key, name) or effect.is_of(key, name))
+    }
+  }
+
+  edit borders = found.get_or_insert(effect.transfer, Map())
+  borders.get_or_insert(effect.name, Border {}).add(effect.axis, area, effect.is_unit_lower)
+}
+
+// One parcel is transferred as `key` says. The unit has no part in it, but has the other parcel in
+// one of these versions.
+spec fn reaches(
+  moved: Parcel,
+  other: Parcel,
+  versions: [Version],
+  key: ChangeKey,
   name: Text,
-  cube: Cube,
-  beside: Cube,
 ) -> Bool {
-  changes_hands(amendment.before, amendment.after, cube)
-    and change.describes(amendment.before, amendment.after, cube)
-    and are_beside(cube, beside)
-    and has_in_either(amendment, name, beside)
-    and not has_in_either(amendment, name, cube)
+  moved.change.is_transfer()
+    and moved.change.key() == key
+    and (any version in versions { other.change.holding(version).claimants.has(name) })
+    and not moved.change.involves(name)
 }
 
-pub spec fn affects(amendment: Amendment, change: Change, name: Text) -> Bool {
-  any cube: Cube {
-    any beside: Cube { affects_at(amendment, change, name, cube, beside) }
-  }
+// The same, either way round, of the parcels at two indexes.
+pub spec fn is_between(
+  parcels: [Parcel],
+  lower: Int,
+  upper: Int,
+  versions: [Version],
+  key: ChangeKey,
+  name: Text,
+) -> Bool {
+  parcels.get(lower) is some(below)
+    and parcels.get(upper) is some(above)
+    and (reaches(below, above, versions, key, name) or reaches(above, below, versions, key, name))
 }
 
-// For each transfer, finds the units that have no part in it, and that share a face with its space
-// in either version. A transfer that has none is left out.
-pub fn find(amendment: Amendment) -> Affected {
-  claim every change: Change {
-    every name: Text {
-      lists(result, change.key(), name) == affects(amendment, change, name)
-    }
-  }
-
-  parcels = amendment.parcels[..]
-  contacts = faces.contacts(parcels.map(parcel => parcel.box))
-  found = at_contacts(parcels, contacts)
-  prove every change: Change {
-    every name: Text {
-      lists(found, change.key(), name) == affects(amendment, change, name)
-    }
-  } by {
-    each_is_found(amendment, contacts, change, name)
-    none_is_made_up(amendment, contacts, change, name)
-  }
-
-  found
-}
-
-// One parcel is transferred as `key` says, and the unit is only in the other.
-spec fn is_across(parcels: [Parcel], moved: Int, beside: Int, key: ChangeKey, name: Text) -> Bool {
-  parcels.get(moved) is some(here)
-    and parcels.get(beside) is some(there)
-    and here.change.is_transfer()
-    and here.change.key() == key
-    and there.change.involves(name)
-    and not here.change.involves(name)
-}
-
-spec fn is_found_at(parcels: [Parcel], contact: Contact, key: ChangeKey, name: Text) -> Bool {
-  is_across(parcels, contact.lower, contact.upper, key, name)
-    or is_across(parcels, contact.upper, contact.lower, key, name)
-}
-
-fn at_contacts(parcels: [Parcel], contacts: [Contact]) -> Affected {
+// What a transfer of either parcel does to the units that have the other in one of these versions.
+pub fn between(
+  parcels: [Parcel],
+  lower: Size,
+  upper: Size,
+  axis: Axis,
+  versions: [Version],
+) -> List<Effect> {
   claim every key: ChangeKey {
     every name: Text {
-      lists(result, key, name)
-        == any contact in contacts { is_found_at(parcels, contact, key, name) }
+      includes(result, key, name) == is_between(parcels, lower, upper, versions, key, name)
     }
   }
 
-  var found: Affected = Map()
-  for contact in contacts {
-    add_side(edit found, parcels, contact, moved: contact.lower, beside: contact.upper)
-    add_side(edit found, parcels, contact, moved: contact.upper, beside: contact.lower)
-  }
-
-  found
+  effects_of(parcels[lower], parcels[upper], axis, versions, is_unit_lower: false)
+    + effects_of(parcels[upper], parcels[lower], axis, versions, is_unit_lower: true)
 }
 
-fn add_side(edit found: Affected, parcels: [Parcel], contact: Contact, moved: Size, beside: Size) {
+fn effects_of(
+  moved: Parcel,
+  other: Parcel,
+  axis: Axis,
+  versions: [Version],
+  is_unit_lower: Bool,
+) -> List<Effect> {
   claim every key: ChangeKey {
     every name: Text {
-      lists(found, key, name)
-        == (lists(old found, key, name) or is_across(parcels, moved, beside, key, name))
+      includes(result, key, name) == reaches(moved, other, versions, key, name)
     }
   }
 
-  change = parcels[moved].change
-  if not change.is_transfer() { return }
+  if not moved.change.is_transfer() { return [] }
 
-  names = parcels[beside].change.claimants().difference(change.claimants())
-  for name in names {
-    invariant every key: ChangeKey {
-      every other: Text {
-        lists(found, key, other)
-          == (lists(old found, key, other)
-            or (change.key() == key and names.has(other) and not _rest.has(other)))
-      }
-    }
-
-    edit borders = found.get_or_insert(change.key(), Map())
-    borders.get_or_insert(name, Border {})
-      .add(contact.axis, contact.area, is_from_lower: beside == contact.lower)
-  }
+  others = claimants_in(other.change, versions).difference(moved.change.claimants()).keys()
+  others.map(name => Effect { transfer: moved.change.key(), name, axis, is_unit_lower })
 }
 
-proof fn each_is_found(amendment: Amendment, contacts: [Contact], change: Change, name: Text) {
-  spec parcels = amendment.parcels
-  spec boxes = parcels.map(parcel => parcel.box)
-
-  require faces.misses_none(contacts, boxes)
-
-  claim every cube: Cube {
-    every beside: Cube {
-      if affects_at(amendment, change, name, cube, beside) {
-        any contact in contacts { is_found_at(parcels, contact, change.key(), name) }
-      }
-    }
-  } by {
-    if parcels.find_where(parcel => parcel.box.has(cube)) is some(here)
-        and parcels.find_where(parcel => parcel.box.has(beside)) is some(there) {
-      faces.step_is_a_contact(contacts, boxes, here, there, cube, beside)
-      keys_tell_apart(parcels[here].change, change)
-      prove is_across(parcels, here, there, change.key(), name)
-    }
+fn claimants_in(change: Change, versions: [Version]) -> Set<Text> {
+  claim every name: Text {
+    result.has(name) == any version in versions { change.holding(version).claimants.has(name) }
   }
-}
 
-proof fn none_is_made_up(amendment: Amendment, contacts: [Contact], change: Change, name: Text) {
-  spec parcels = amendment.parcels
-
-  require every contact in contacts { contact.is_between(parcels.map(parcel => parcel.box)) }
-
-  claim every contact in contacts {
-    if is_found_at(parcels, contact, change.key(), name) { affects(amendment, change, name) }
-  } by {
-    keys_tell_apart(parcels[contact.lower].change, change)
-    keys_tell_apart(parcels[contact.upper].change, change)
-    prove every cube: Cube {
-      above = faces.next(cube, contact.axis)
-      if parcels[contact.lower].box.has(cube) and parcels[contact.upper].box.has(above) {
-        affects_at(amendment, change, name, cube, above)
-          or affects_at(amendment, change, name, above, cube)
-      }
-    }
-  }
+  var names = Set<Text>()
+  for version in versions { names.add_all(change.holding(version).claimants) }
+  names
 }

@@ -1,19 +1,15 @@
 // Finds the units that an amendment affects across a wall or a slab.
-import ./affected { Affected, has_in_either, lists }
+import ./affected { Affected, Effect, has_in_either, lists }
 import ./amendment { Amendment, Change, ChangeKey, Parcel, Version, changes_hands, keys_tell_apart }
 import ./crossings { Crossing, have_wall_between }
 import ./inspection
-import ./neighbors { Border }
-import ./space { Axis, Box, Cube, Span }
+import ./space { Box, Cube, Span }
 import ./tidy
 import ./thickness
 
-// A transfer, a unit that it faces, and the direction in which it does.
-data Side { transfer: ChangeKey, name: Text, axis: Axis, is_unit_lower: Bool }
-
 // `skin` is the centimeter of wall that's against the transferred space, so its volume is an area
 // of that space's surface, however thick the wall is.
-data Patch { side: Side, skin: Box }
+data Patch { effect: Effect, skin: Box }
 
 // The cube changes hands as `change` says, and the unit has no part in it. In one version, it's
 // claimed, and across a wall from a cube of the unit's.
@@ -50,7 +46,7 @@ spec fn affects_in(
 }
 
 // For each transfer, finds the units that have no part in it, and that its space faces in a
-// version in which it's claimed. A transfer that has none is left out.
+// version in which it's claimed.
 pub fn find(amendment: Amendment, thickest: thickness.Thickness) -> Affected {
   claim every change: Change {
     every name: Text {
@@ -63,10 +59,8 @@ pub fn find(amendment: Amendment, thickest: thickness.Thickness) -> Affected {
   measured(patches_in(amendment, :before, thickest) + patches_in(amendment, :after, thickest))
 }
 
-spec fn Side.is_of(self, key: ChangeKey, name: Text) -> Bool { @transfer == key and @name == name }
-
 spec fn has_patch(patches: [Patch], key: ChangeKey, name: Text) -> Bool {
-  any patch in patches { patch.side.is_of(key, name) }
+  any patch in patches { patch.effect.is_of(key, name) }
 }
 
 fn measured(patches: [Patch]) -> Affected {
@@ -74,20 +68,20 @@ fn measured(patches: [Patch]) -> Affected {
     every name: Text { lists(result, key, name) == has_patch(patches, key, name) }
   }
 
-  by_side = patches.group_by(patch => patch.side)
+  by_effect = patches.group_by(patch => patch.effect)
   var found: Affected = Map()
-  for side, alike in by_side {
+  for effect, alike in by_effect {
     invariant every key: ChangeKey {
       every name: Text {
-        lists(found, key, name)
-          == any patch in patches { patch.side.is_of(key, name) and not _rest.has(patch.side) }
+        lists(found, key, name) == any patch in patches {
+          patch.effect.is_of(key, name) and not _rest.has(patch.effect)
+        }
       }
     }
 
     // An area that both versions give counts once.
     area = tidy.redraw(alike.map(patch => patch.skin)).sum(box => box.volume())
-    edit borders = found.get_or_insert(side.transfer, Map())
-    borders.get_or_insert(side.name, Border {}).add(side.axis, area, side.is_unit_lower)
+    affected.add(edit found, effect, area)
   }
 
   found
@@ -120,23 +114,6 @@ fn patches_in(
   patches
 }
 
-// One parcel is transferred as `key` says, and the unit has no part in it, but has the other.
-spec fn is_across(
-  parcels: [Parcel],
-  version: Version,
-  moved: Int,
-  beyond: Int,
-  key: ChangeKey,
-  name: Text,
-) -> Bool {
-  parcels.get(moved) is some(here)
-    and parcels.get(beyond) is some(there)
-    and here.change.is_transfer()
-    and here.change.key() == key
-    and there.change.holding(version).claimants.has(name)
-    and not here.change.involves(name)
-}
-
 spec fn is_found_at(
   parcels: [Parcel],
   version: Version,
@@ -144,8 +121,7 @@ spec fn is_found_at(
   key: ChangeKey,
   name: Text,
 ) -> Bool {
-  is_across(parcels, version, crossing.lower, crossing.upper, key, name)
-    or is_across(parcels, version, crossing.upper, crossing.lower, key, name)
+  affected.is_between(parcels, crossing.lower, crossing.upper, [version], key, name)
 }
 
 fn at_crossings(parcels: [Parcel], version: Version, all: [Crossing]) -> List<Patch> {
@@ -157,63 +133,25 @@ fn at_crossings(parcels: [Parcel], version: Version, all: [Crossing]) -> List<Pa
   }
 
   var patches = List<Patch>()
-  for crossing in all {
-    add_side(
-      edit patches,
-      parcels,
-      version,
-      crossing,
-      moved: crossing.lower,
-      beyond: crossing.upper,
-    )
-    add_side(
-      edit patches,
-      parcels,
-      version,
-      crossing,
-      moved: crossing.upper,
-      beyond: crossing.lower,
-    )
-  }
-
+  for crossing in all { patches.append(at_crossing(parcels, version, crossing)) }
   patches
 }
 
-fn add_side(
-  edit patches: List<Patch>,
-  parcels: [Parcel],
-  version: Version,
-  crossing: Crossing,
-  moved: Size,
-  beyond: Size,
-) {
+fn at_crossing(parcels: [Parcel], version: Version, crossing: Crossing) -> List<Patch> {
   claim every key: ChangeKey {
     every name: Text {
-      has_patch(patches, key, name)
-        == (has_patch(old patches, key, name)
-          or is_across(parcels, version, moved, beyond, key, name))
+      has_patch(result, key, name) == is_found_at(parcels, version, crossing, key, name)
     }
   }
 
-  change = parcels[moved].change
-  if not change.is_transfer() { return }
+  effects = affected.between(parcels, crossing.lower, crossing.upper, crossing.axis, [version])
+  effects.map(effect => Patch { effect, skin: skin_of(crossing, effect.is_unit_lower) })
+}
 
-  (axis, is_unit_lower) = (crossing.axis, beyond == crossing.lower)
-  span = crossing.gap.along(axis)
+fn skin_of(crossing: Crossing, is_unit_lower: Bool) -> Box {
+  span = crossing.gap.along(crossing.axis)
   low = if is_unit_lower { span.high - 1 } else { span.low }
-  skin = crossing.gap.with_span(axis, Span { low, high: low + 1 })
-  names = parcels[beyond].change.holding(version).claimants.difference(change.claimants())
-  for name in names {
-    invariant every key: ChangeKey {
-      every other: Text {
-        has_patch(patches, key, other)
-          == (has_patch(old patches, key, other)
-            or (change.key() == key and names.has(other) and not _rest.has(other)))
-      }
-    }
-
-    patches.push(Patch { side: Side { transfer: change.key(), name, axis, is_unit_lower }, skin })
-  }
+  crossing.gap.with_span(crossing.axis, Span { low, high: low + 1 })
 }
 
 proof fn each_is_found(

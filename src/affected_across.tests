@@ -1,5 +1,7 @@
+import ./affected_beside
 import ./facing
 import ./model { Shell, Sketch, Thin }
+import ./neighbors { Border }
 import ./register { Register }
 import ./samples { Spot, box, plan_of, small_spots }
 
@@ -58,7 +60,7 @@ test "in the same building, a unit that faces others differently is named somewh
   amendment = Amendment(before.plan(), after.plan())
   var told = Set<Text>()
   for transfer in amendment.transfers() { told.add_all(transfer.change.claimants()) }
-  for _, borders in affected.find(amendment) { told.extend(borders.keys()) }
+  for _, borders in affected_beside.find(amendment) { told.extend(borders.keys()) }
   for _, borders in find(amendment, thickest) { told.extend(borders.keys()) }
 
   had = facing.between_units(Register(before.plan()), thickest)

@@ -1,6 +1,7 @@
 // The output of `register compare`.
 import ./affected { Affected }
 import ./affected_across
+import ./affected_beside
 import ./amendment { Amendment, Difference, KindChange, is_only_redrawn }
 import ./inspection
 import ./plan { Plan, Unit }
@@ -34,7 +35,7 @@ pub fn write(amendment: Amendment, renamings: [Renaming], walls: thickness.Thick
     section("Units that gain or lose space (m³)", balance_table(amendment)),
     section(
       "Affected neighbors (m²)",
-      affected_table("Neighbor", amendment, transfers, affected.find(amendment)),
+      affected_table("Neighbor", amendment, transfers, affected_beside.find(amendment)),
     ),
   ]
   if walls is some(thickest) {

@@ -1,4 +1,5 @@
 import ./model { Sketch }
+import ./neighbors { Border }
 import ./register
 import ./samples { around, box, plan_of, small_spots }
 
