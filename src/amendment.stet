@@ -1,7 +1,7 @@
 // Lays two versions of a plan over each other, and finds the space that changes hands.
 import ./division { Piece, covers }
 import ./measure
-import ./plan { Holding, Kind, Label, Plan }
+import ./plan { Holding, Kind, Label, Plan, Unit }
 import ./register { Lot, divide_up }
 import ./space { Box, Cube, takes_in }
 import ./tidy
@@ -357,6 +357,33 @@ pub fn Amendment.balances(self) -> Map<Text, Balance> {
   }
 
   balances
+}
+
+pub type Fate = abolished | new
+
+// A unit that's in only one of the versions.
+pub data UnitChange { name: Text, kind: Kind, fate: Fate }
+
+spec fn is_only_in(own: Plan, other: Plan, name: Text, kind: Kind) -> Bool {
+  (any unit in own.units { unit.name == name and unit.kind == kind })
+    and every unit in other.units { unit.name != name }
+}
+
+// The abolished units come first, and each group is in its own plan's order.
+pub fn Amendment.unit_changes(self) -> List<UnitChange> {
+  claim every change: UnitChange {
+    result.has(change) == match change.fate {
+      :abolished => is_only_in(@before, @after, change.name, change.kind)
+      :new => is_only_in(@after, @before, change.name, change.kind)
+    }
+  }
+
+  with_fate(@before.units_not_in(@after), :abolished)
+    + with_fate(@after.units_not_in(@before), :new)
+}
+
+fn with_fate(units: [Unit], fate: Fate) -> List<UnitChange> {
+  units.map(unit => UnitChange { name: unit.name, kind: unit.kind, fate })
 }
 
 pub data KindChange { name: Text, before: Kind, after: Kind }

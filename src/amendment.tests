@@ -1,5 +1,4 @@
 import ./model { Sketch }
-import ./plan { Unit }
 import ./samples { Spot, box, box_at, plan_of, small_spots, spots_in }
 
 test "a unit that moves by a centimeter has two transfers, though its volume is the same" {

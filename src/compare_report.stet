@@ -2,9 +2,9 @@
 import ./affected { Affected }
 import ./affected_across
 import ./affected_beside
-import ./amendment { Amendment, Difference, KindChange, is_only_redrawn }
+import ./amendment { Amendment, Difference, KindChange, UnitChange, is_only_redrawn }
 import ./inspection
-import ./plan { Plan, Unit }
+import ./plan { Plan }
 import ./renaming { Renaming }
 import ./wording { columns, cubic_meters, finding, holder, section }
 import ./thickness
@@ -54,10 +54,9 @@ pub fn write(amendment: Amendment, renamings: [Renaming], walls: thickness.Thick
     )
   }
 
-  unmatched = unit_lines(amendment.before.units_not_in(amendment.after), "abolished")
-    + unit_lines(amendment.after.units_not_in(amendment.before), "new")
-  if not unmatched.is_empty() {
-    sections.push(section("New and abolished units", unmatched.join("\n")))
+  unit_changes = amendment.unit_changes()
+  if not unit_changes.is_empty() {
+    sections.push(section("New and abolished units", unit_changes.map(unit_line).join("\n")))
   }
 
   if not kind_changes.is_empty() {
@@ -130,8 +129,8 @@ fn building_line(difference: Difference) -> Text {
   finding("{verb}, claimed by {wording.names(now.names())}", difference.boxes)
 }
 
-fn unit_lines(units: [Unit], fate: Str) -> List<Text> {
-  units.map(unit => "{wording.name(unit.name)}: {fate} ({unit.kind.name})")
+fn unit_line(change: UnitChange) -> Text {
+  "{wording.name(change.name)}: {change.fate.name} ({change.kind.name})"
 }
 
 fn kind_line(change: KindChange) -> Text {
