@@ -1,71 +1,44 @@
 // The output of `register compare`.
-import ./affected { Affected }
-import ./affected_across
-import ./affected_beside
-import ./amendment { Amendment, Difference, KindChange, UnitChange, is_only_redrawn }
-import ./inspection
-import ./plan { Plan }
+import ./amendment { Balance, Difference, KindChange, UnitChange }
+import ./comparison { AcrossWalls, AffectedUnit, Comparison, Findings }
 import ./renaming { Renaming }
 import ./wording { columns, cubic_meters, finding, holder, section }
-import ./thickness
 
-// Returns none if the two versions differ only in how they're drawn. The amendment's earlier plan
-// has the new names already.
-pub fn write(amendment: Amendment, renamings: [Renaming], walls: thickness.Thickness?) -> Text? {
-  proved require amendment.before.has_distinct_names()
-  claim (result is none)
-    == (renamings.is_empty() and is_only_redrawn(amendment.before, amendment.after))
-  claim if result is some(text) { text.starts_with("Transfers") }
-  claim if result is some(text) and not renamings.is_empty() {
-    text.ends_with(name_section(renamings, amendment.after))
+pub fn write(comparison: Comparison) -> Text {
+  match comparison {
+    :only_redrawn => "No space changes hands.\n"
+    :amended(findings) => full_report(findings)
   }
+}
 
-  transfers = amendment.transfers()
-  building_changes = amendment.building_changes()
-  kind_changes = amendment.kind_changes()
-  if transfers.is_empty()
-      and building_changes.is_empty()
-      and kind_changes.is_empty()
-      and renamings.is_empty() {
-    return none
-  }
+fn full_report(findings: Findings) -> Text {
+  claim result.starts_with("Transfers")
+  claim if not findings.renamings.is_empty() { result.ends_with(name_section(findings.renamings)) }
 
   var sections: List<Text> = [
-    section("Transfers", transfer_list(transfers)),
-    section("Units that gain or lose space (m³)", balance_table(amendment)),
-    section(
-      "Affected neighbors (m²)",
-      affected_table("Neighbor", amendment, transfers, affected_beside.find(amendment)),
-    ),
+    section("Transfers", transfer_list(findings.transfers)),
+    section("Units that gain or lose space (m³)", balance_table(findings.balances)),
+    section("Affected neighbors (m²)", affected_table("Neighbor", findings.neighbors)),
   ]
-  if walls is some(thickest) {
-    across = affected_across.find(amendment, thickest)
-    sections.push(
-      section(
-        "Affected across walls up to {thickest} cm (m²)",
-        affected_table("Unit", amendment, transfers, across),
-      )
-    )
+  if findings.across_walls is some(AcrossWalls { thickest, units }) {
+    heading = "Affected across walls up to {thickest} cm (m²)"
+    sections.push(section(heading, affected_table("Unit", units)))
   }
 
-  if not building_changes.is_empty() {
-    sections.push(
-      section("Changes to the building alone", building_changes.map(building_line).join(""))
-    )
-  }
-
-  unit_changes = amendment.unit_changes()
-  if not unit_changes.is_empty() {
-    sections.push(section("New and abolished units", unit_changes.map(unit_line).join("\n")))
-  }
-
-  if not kind_changes.is_empty() {
-    sections.push(section("Changes of kind", kind_changes.map(kind_line).join("\n")))
-  }
-
-  if not renamings.is_empty() { sections.push(name_section(renamings, amendment.after)) }
+  sections += if_any(
+    "Changes to the building alone",
+    findings.building_changes.map(building_line).join(""),
+  )
+  sections += if_any("New and abolished units", findings.unit_changes.map(unit_line).join("\n"))
+  sections += if_any("Changes of kind", findings.kind_changes.map(kind_line).join("\n"))
+  if not findings.renamings.is_empty() { sections.push(name_section(findings.renamings)) }
 
   sections.join("\n")
+}
+
+// A section that's left out if it has nothing to say.
+fn if_any(heading: Str, body: Str) -> List<Text> {
+  if body.is_empty() { [] } else { [section(heading, body)] }
 }
 
 fn transfer_list(transfers: [Difference]) -> Text {
@@ -79,13 +52,9 @@ fn transfer_list(transfers: [Difference]) -> Text {
   text
 }
 
-fn balance_table(amendment: Amendment) -> Text {
-  balances = amendment.balances()
+fn balance_table(balances: [(Text, Balance)]) -> Text {
   var rows = List<List<Text>>()
-  for name in amendment.unit_names() {
-    balance = balances.get(name) else panic("a plan that's been read has no empty unit")
-    if balance.gained == 0 and balance.lost == 0 { continue }
-
+  for (name, balance) in balances {
     amounts = [
       balance.kept + balance.lost,
       balance.gained,
@@ -99,28 +68,10 @@ fn balance_table(amendment: Amendment) -> Text {
   columns(header, rows, [:left, :right, :right, :right, :right])
 }
 
-fn affected_table(
-  first_column: Str,
-  amendment: Amendment,
-  transfers: [Difference],
-  by_change: Affected,
-) -> Text {
-  var rows_by_unit = Map.of(amendment.unit_names(), name => (name, List<List<Text>>()))
-  for index, transfer in transfers {
-    borders = by_change.get(transfer.change.key()) else continue
-    for name, border in borders {
-      rows_by_unit[name].push([name, "{index + 1}"] + wording.areas(border))
-    }
-  }
-
+fn affected_table(first_column: Str, units: [AffectedUnit]) -> Text {
+  rows = units.map(unit => [unit.name, "{unit.transfer + 1}"] + wording.areas(unit.border))
   header: List<Text> = [first_column, "Transfer", "Wall", "Floor", "Ceiling"]
-  columns(header, rows_by_unit.values().flat_map(rows => rows), [
-    :left,
-    :right,
-    :right,
-    :right,
-    :right,
-  ])
+  columns(header, rows, [:left, :right, :right, :right, :right])
 }
 
 fn building_line(difference: Difference) -> Text {
@@ -137,13 +88,13 @@ fn kind_line(change: KindChange) -> Text {
   "{wording.name(change.name)}: from {change.before.name} to {change.after.name}"
 }
 
-pub fn name_section(renamings: [Renaming], after: Plan) -> Text {
+pub fn name_section(renamings: [Renaming]) -> Text {
   claim result.starts_with("Changes of name")
   claim before section(_, body) {
     every change in renamings { body.contains(name_line(change)) }
   }
 
-  section("Changes of name", renaming.in_order(renamings, after).map(name_line).join("\n"))
+  section("Changes of name", renamings.map(name_line).join("\n"))
 }
 
 fn name_line(change: Renaming) -> Text {

@@ -5,6 +5,7 @@ import ./amendment { Amendment, is_only_redrawn }
 import ./boxes_report
 import ./check_report
 import ./compare_report
+import ./comparison { Comparison }
 import ./inspection { Inspection, is_sound_but_for_walls }
 import ./listing { Listing }
 import ./plan { Plan }
@@ -104,21 +105,22 @@ fn compare(
   }
 
   claim if succeeds and not renamings.is_empty() {
-    result.text.ends_with(compare_report.name_section(renamings, old after))
+    result.text.ends_with(compare_report.name_section(renaming.in_order(renamings, old after)))
   }
 
-  // The report is on the renamed plan, and it's given every renaming to list.
-  claim before compare_report.write(amendment, listed, _) {
+  // It's the renamed plan that's compared, and every renaming is passed on to be listed.
+  claim before Comparison.new(amendment, listed, _) {
     renaming.is_renamed(old before, renamings, amendment.before)
       and amendment.after == old after
       and listed == renamings
   }
 
   renamed = renaming.apply(renamings, before, after) catch e { fail refused_renaming(e) }
-  text = compare_report.write(Amendment(renamed, after), renamings, walls)
-    else return Report { text: "No space changes hands.\n", exit: :all_clear }
-
-  Report { text, exit: :findings }
+  comparison = Comparison(Amendment(renamed, after), renamings, walls)
+  Report {
+    text: compare_report.write(comparison),
+    exit: if comparison is :only_redrawn { :all_clear } else { :findings },
+  }
 }
 
 fn run(command: Command) -> Report {
