@@ -68,7 +68,7 @@ fn read_plan(file: cli.File) -> Plan {
   plan_file.read(source) catch e { fail Refused { message: "{file.text()}: {e.message}" } }
 }
 
-fn refused_renaming(why: plan_file.Invalid) -> Refused {
+fn refused_renaming(why: renaming.Invalid) -> Refused {
   Refused { message: "--renamed: {why.message}" }
 }
 

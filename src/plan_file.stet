@@ -1,7 +1,7 @@
 // Reads a plan from JSON. README.md describes the format.
 import json { Json }
 import scan
-import unicode
+import ./names
 import ./number { Number }
 import ./outline { Corner }
 import ./plan { Kind, Plan, Unit }
@@ -41,7 +41,7 @@ spec fn are_filled(parts: [Part], boxes: [Box]) -> Bool {
 }
 
 spec fn UnitEntry.is_read_as(self, unit: Unit) -> Bool {
-  unit.name == tidy_name(@name) and unit.kind == @kind and are_filled(@parts, unit.boxes)
+  unit.name == names.tidied(@name) and unit.kind == @kind and are_filled(@parts, unit.boxes)
 }
 
 spec fn PlanEntry.is_read_as(self, plan: Plan) -> Bool {
@@ -51,7 +51,7 @@ spec fn PlanEntry.is_read_as(self, plan: Plan) -> Bool {
 }
 
 spec fn UnitEntry.has_direction_char(self) -> Bool {
-  any char in @name.char_list() { is_direction_char(char) }
+  any char in @name.char_list() { names.is_direction_char(char) }
 }
 
 pub fn read(source: Str) -> Plan {
@@ -69,12 +69,15 @@ pub fn read(source: Str) -> Plan {
   for index, unit in entry.units {
     invariant units.size == index
       and every i, earlier in units { entry.units[i].is_read_as(earlier) }
-    invariant every earlier in units { taken.has(unicode.name_key(earlier.name)) }
+    invariant every earlier in units { taken.has(names.clash_key(earlier.name)) }
     invariant every earlier in entry.units[..index] { not earlier.has_direction_char() }
 
-    name = read_name(unit.name, "unit {index + 1}: the name")
+    name = names.read(unit.name) catch problem {
+      fail Invalid { message: "unit {index + 1}: the name {problem}" }
+    }
+
     owner = "unit {json.quote(name)}"
-    if not taken.add(unicode.name_key(name)) {
+    if not taken.add(names.clash_key(name)) {
       fail Invalid { message: "{owner}: an earlier unit has the same name" }
     }
 
@@ -91,35 +94,6 @@ fn malformed(source: Str, error: json.Error) -> Invalid {
   }
 
   Invalid { message: "{error}" }
-}
-
-// Two versions of a plan are matched by name, so differences that nobody can see are removed or
-// refused. A complaint begins with `subject`.
-pub fn read_name(written: Str, subject: Str) -> Text {
-  // This has to come first, since tidying would drop them.
-  if written.char_list().first_where(is_direction_char) is some(char) {
-    code = "U+{Int(char).hex(4).upper_ascii()}"
-    fail Invalid { message: "{subject} has a text-direction character ({code})" }
-  }
-
-  name = tidy_name(written)
-  if name.is_empty() { fail Invalid { message: "{subject} is blank" } }
-
-  if name.char_list().any(char => char.is_unsafe_to_print()) {
-    fail Invalid { message: "{subject} has a control character" }
-  }
-
-  name
-}
-
-// These can't be seen, but they change the order in which the text around them is shown.
-fn is_direction_char(char: Char) -> Bool {
-  Int(char) is 0x061C | 0x200E | 0x200F | 0x202A..=0x202E | 0x2066..=0x2069
-}
-
-fn tidy_name(written: Str) -> Text {
-  visible = unicode.split_where(written, unicode.is_default_ignorable).join("")
-  unicode.nfc(unicode.words(visible).join(" "))
 }
 
 fn fill_parts(parts: [Part], owner: Str) -> List<Box> {

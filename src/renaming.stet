@@ -1,12 +1,14 @@
 // Follows units from one version of a plan to the next, when their names change.
 import json
-import unicode
+import ./names
 import ./plan { Plan }
-import ./plan_file { Invalid, read_name }
 import ./space { Cube }
 
 // What one unit is called in the earlier plan, and in the later one.
 pub data Renaming { before: Text, after: Text }
+
+// The message says which renaming can't be used, and why.
+pub data Invalid { message: Text }
 
 // Reads OLD=NEW.
 pub fn read(value: Str) -> Renaming {
@@ -21,6 +23,10 @@ pub fn read(value: Str) -> Renaming {
   if before == after { fail invalid(before, "is both the old name and the new") }
 
   Renaming { before, after }
+}
+
+fn read_name(written: Str, subject: Str) -> Text {
+  names.read(written) catch problem { fail Invalid { message: "{subject} {problem}" } }
 }
 
 fn invalid(name: Str, reason: Str) -> Invalid { Invalid { message: "{json.quote(name)} {reason}" } }
@@ -49,9 +55,8 @@ pub spec fn can_apply(renamings: [Renaming], before: Plan, after: Plan) -> Bool 
     and renamings.all_distinct(renaming => renaming.after)
     and (every renaming in renamings { renaming.is_between(before, after) })
     and every unit in before.units {
-      is_old_name(renamings, unit.name) or every renaming in renamings {
-        unicode.name_key(renaming.after) != unicode.name_key(unit.name)
-      }
+      is_old_name(renamings, unit.name)
+        or every renaming in renamings { not names.clash(renaming.after, unit.name) }
     }
 }
 
@@ -115,9 +120,9 @@ fn check(renamings: [Renaming], before: Plan, after: Plan) {
   }
 
   // Two units with one name would count as one, and that would hide a transfer between them.
-  by_key = Map.of(renamings, renaming => (unicode.name_key(renaming.after), renaming.after))
+  by_key = Map.of(renamings, renaming => (names.clash_key(renaming.after), renaming.after))
   for unit in before.units {
-    if not old_names.has(unit.name) and by_key.get(unicode.name_key(unit.name)) is some(name) {
+    if not old_names.has(unit.name) and by_key.get(names.clash_key(unit.name)) is some(name) {
       holder = json.quote(unit.name)
       fail invalid(name, "is taken: the earlier plan has a unit {holder}, which isn't renamed")
     }
