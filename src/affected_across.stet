@@ -214,6 +214,12 @@ proof fn none_is_made_up(
     prove parcels[crossing.lower].box.has(from) and parcels[crossing.upper].box.has(to)
     prove have_wall_between(plan, thickest, from, to)
       and have_wall_between(plan, thickest, to, from)
+    (below, above) = (parcels[crossing.lower].change, parcels[crossing.upper].change)
+    prove below.describes(amendment.before, amendment.after, from)
+      and above.describes(amendment.before, amendment.after, to)
+    prove below.holding(version).claimants.has(name) == plan.gives(name, from)
+      and above.holding(version).claimants.has(name) == plan.gives(name, to)
+    prove plan.is_claimed(from) and plan.is_claimed(to)
     prove affects_at(amendment, version, thickest, change, name, from, to)
       or affects_at(amendment, version, thickest, change, name, to, from)
   }

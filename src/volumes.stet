@@ -3,7 +3,7 @@ import ./inspection { Inspection, is_pocket, is_sound_but_for_walls, is_wall, ma
 import ./measure { cubes_where }
 import ./plan { Plan, Status }
 import ./register { Lot, Register }
-import ./space { Cube }
+import ./space { Box, Cube }
 
 // In cubic centimeters. The unassigned space is made up of the walls and the pockets.
 pub data Volumes {
@@ -93,18 +93,29 @@ proof fn walls_and_pockets_add_up(inspection: Inspection) {
   claim (pockets > 0) == any cube: Cube { is_pocket(plan, inspection.thickest, cube) }
 
   make_up_unassigned(plan, inspection.thickest)
-  prove (inspection.wall_boxes + inspection.pocket_boxes).sum(box => box.volume())
-    == walls + pockets
+  unassigned_adds_up(plan, inspection.wall_boxes, inspection.pocket_boxes)
   measure.tiles_add_up(inspection.wall_boxes, cube => is_wall(plan, inspection.thickest, cube))
   measure.tiles_add_up(inspection.pocket_boxes, cube => is_pocket(plan, inspection.thickest, cube))
-  measure.tiles_add_up(
-    inspection.wall_boxes + inspection.pocket_boxes,
-    cube => plan.has_status(cube, :unassigned),
-  )
   measure.some_space_has_volume(
     inspection.pocket_boxes,
     cube => is_pocket(plan, inspection.thickest, cube),
   )
+}
+
+proof fn unassigned_adds_up(plan: Plan, walls: [Box], pockets: [Box]) {
+  require every cube: Cube {
+    walls.count(box => box.has(cube)) + pockets.count(box => box.has(cube))
+      == Int(plan.has_status(cube, :unassigned))
+  }
+
+  claim walls.sum(box => box.volume()) + pockets.sum(box => box.volume())
+    == cubes_with(plan, :unassigned)
+
+  // This step spares the prover a long search.
+  prove (walls + pockets).sum(box => box.volume())
+    == walls.sum(box => box.volume()) + pockets.sum(box => box.volume())
+
+  measure.tiles_add_up(walls + pockets, cube => plan.has_status(cube, :unassigned))
 }
 
 // The volume that each unit claims, by its status. A pair that's missing has none.
