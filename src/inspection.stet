@@ -81,12 +81,10 @@ fn walls_and_pockets(plan: Plan, thickest: thickness.Thickness) -> (List<Box>, L
   obstacles = obstacles_in(plan)
   pockets = tidy.redraw(rooms_between(obstacles, thickest))
 
-  // These steps spare the prover a long search.
+  // This step spares the prover a long search.
   prove every corner: Cube {
     fits_between(obstacles, corner, thickest) == has_room_at(plan, corner, thickest)
   }
-
-  prove every cube: Cube { takes_in(pockets, cube) == is_pocket(plan, thickest, cube) }
 
   (cover.uncovered(space.everywhere(), obstacles + pockets), pockets)
 }

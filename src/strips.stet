@@ -50,11 +50,7 @@ pub fn between(sides: [Side]) -> List<Strip> {
       sum_of_present(sides, cube.y, side => Int(side.turn))
       sum_of_present(sides, cube.y, side => side.turn_left_of(cube))
       runs = runs_of(present)
-      prove turns_left_of(present, cube) == winding_of(sides, cube)
-      prove runs.count(run => run.x.has(cube.x)) == Int(winding_of(sides, cube) != 0)
       strips_match_runs(strips, runs, cube)
-    } else {
-      prove winding_of(sides, cube) == 0
     }
   }
 

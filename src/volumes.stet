@@ -92,6 +92,7 @@ proof fn walls_and_pockets_add_up(inspection: Inspection) {
   claim walls + pockets == cubes_with(plan, :unassigned)
   claim (pockets > 0) == any cube: Cube { is_pocket(plan, inspection.thickest, cube) }
 
+  // Walls and pockets divide the unassigned space between them, so their volumes add up to it.
   make_up_unassigned(plan, inspection.thickest)
   unassigned_adds_up(plan, inspection.wall_boxes, inspection.pocket_boxes)
   measure.tiles_add_up(inspection.wall_boxes, cube => is_wall(plan, inspection.thickest, cube))
