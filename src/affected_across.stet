@@ -5,7 +5,7 @@ import ./crossings { Crossing, have_wall_between }
 import ./inspection
 import ./space { Box, Cube, Span }
 import ./tidy
-import ./thickness
+import ./thickness { Thickness }
 
 // `skin` is the centimeter of wall that's against the transferred space, so its volume is an area
 // of that space's surface, however thick the wall is.
@@ -47,7 +47,7 @@ spec fn affects_in(
 
 // For each transfer, finds the units that have no part in it, and that its space faces in a
 // version in which it's claimed.
-pub fn find(amendment: Amendment, thickest: thickness.Thickness) -> Affected {
+pub fn find(amendment: Amendment, thickest: Thickness) -> Affected {
   claim every change: Change {
     every name: Text {
       lists(result, change.key(), name)
@@ -87,11 +87,7 @@ fn measured(patches: [Patch]) -> Affected {
   found
 }
 
-fn patches_in(
-  amendment: Amendment,
-  version: Version,
-  thickest: thickness.Thickness,
-) -> List<Patch> {
+fn patches_in(amendment: Amendment, version: Version, thickest: Thickness) -> List<Patch> {
   claim every change: Change {
     every name: Text {
       has_patch(result, change.key(), name)

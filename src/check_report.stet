@@ -8,7 +8,7 @@ import ./pockets
 import ./register { Register }
 import ./volumes { Volumes }
 import ./wording { columns, cubic_meters, finding, section }
-import ./thickness
+import ./thickness { Thickness }
 
 pub fn write(inspection: Inspection, totals: Volumes) -> Text {
   register = inspection.register
@@ -43,7 +43,7 @@ fn building_table(totals: Volumes) -> Text {
   unicode.format_table(rows, [:left, :right])
 }
 
-fn unassigned_table(totals: Volumes, thickest: thickness.Thickness) -> Text {
+fn unassigned_table(totals: Volumes, thickest: Thickness) -> Text {
   rows: List<List<Text>> = [
     ["Walls up to {thickest} cm", cubic_meters(totals.walls)],
     ["Pockets", cubic_meters(totals.pockets)],
@@ -88,7 +88,7 @@ fn border_table(register: Register) -> Text {
   columns(header, rows, [:left, :left, :right, :right, :right])
 }
 
-fn facing_table(register: Register, thickest: thickness.Thickness) -> Text {
+fn facing_table(register: Register, thickest: Thickness) -> Text {
   rows = rows_by_pair(
     register,
     facing.between_units(register, thickest),

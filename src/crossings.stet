@@ -4,7 +4,7 @@ import ./inspection
 import ./plan { Plan }
 import ./register { Lot, divide_up }
 import ./space { Axis, Box, Coordinate, Cube, Span }
-import ./thickness
+import ./thickness { Thickness }
 
 // Going up the axis from a cube, there's only unassigned space before `end`.
 spec fn is_clear(plan: Plan, from: Cube, axis: Axis, end: Int) -> Bool {
@@ -84,7 +84,7 @@ pub spec fn misses_none(crossings: [Crossing], plan: Plan, thickest: Int) -> Boo
 }
 
 // Each line that crosses a wall is in just one crossing.
-pub fn find(lots: [Lot], plan: ProofOnly<Plan>, thickest: thickness.Thickness) -> List<Crossing> {
+pub fn find(lots: [Lot], plan: ProofOnly<Plan>, thickest: Thickness) -> List<Crossing> {
   proved require divide_up(lots, plan)
   claim every crossing in result { crossing.is_true_of(lots, plan, thickest) }
   claim misses_none(result, plan, thickest)
@@ -100,7 +100,7 @@ type Search {
   plan: ProofOnly<Plan>,
   ahead: List<List<Size>>,
   axis: Axis,
-  thickest: thickness.Thickness,
+  thickest: Thickness,
 }
   claim divide_up(@lots, @plan)
   claim are_ahead(@ahead, @lots, @axis)
@@ -113,12 +113,7 @@ spec fn are_ahead(ahead: [List<Size>], lots: [Lot], axis: Axis) -> Bool {
   }
 }
 
-fn Search.new(
-  lots: [Lot],
-  plan: ProofOnly<Plan>,
-  axis: Axis,
-  thickest: thickness.Thickness,
-) -> Search {
+fn Search.new(lots: [Lot], plan: ProofOnly<Plan>, axis: Axis, thickest: Thickness) -> Search {
   proved require divide_up(lots, plan)
   claim identical(result.lots, lots)
     and identical(result.plan, plan)

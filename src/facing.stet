@@ -5,7 +5,7 @@ import ./neighbors { Border }
 import ./plan { Plan }
 import ./register { Lot, Register }
 import ./space { Cube }
-import ./thickness
+import ./thickness { Thickness }
 
 // `thinnest` is the shortest crossing, in centimeters.
 pub data Facing { border: Border, thinnest: Int }
@@ -35,10 +35,7 @@ spec fn is_within(found: Map<(Text, Text), Facing>, one: Text, other: Text, limi
 }
 
 // The keys are a unit and one that it faces, so each pair is there both ways round.
-pub fn between_units(
-  register: Register,
-  thickest: thickness.Thickness,
-) -> Map<(Text, Text), Facing> {
+pub fn between_units(register: Register, thickest: Thickness) -> Map<(Text, Text), Facing> {
   // No pair is missed or made up.
   claim every one: Text {
     every other: Text {

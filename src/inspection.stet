@@ -5,7 +5,7 @@ import ./probe { fits_between, is_in_probe, rooms_between }
 import ./register { Register }
 import ./space { Box, Cube, takes_in }
 import ./tidy
-import ./thickness
+import ./thickness { Thickness }
 
 spec fn has_room_at(plan: Plan, corner: Cube, thickest: Int) -> Bool {
   every cube: Cube {
@@ -13,19 +13,19 @@ spec fn has_room_at(plan: Plan, corner: Cube, thickest: Int) -> Bool {
   }
 }
 
-pub spec fn is_pocket(plan: Plan, thickest: thickness.Thickness?, cube: Cube) -> Bool {
+pub spec fn is_pocket(plan: Plan, thickest: Thickness?, cube: Cube) -> Bool {
   limit = thickest else return plan.has_status(cube, :unassigned)
   any corner: Cube {
     is_in_probe(corner, limit, cube) and has_room_at(plan, corner, limit)
   }
 }
 
-pub spec fn is_wall(plan: Plan, thickest: thickness.Thickness?, cube: Cube) -> Bool {
+pub spec fn is_wall(plan: Plan, thickest: Thickness?, cube: Cube) -> Bool {
   plan.has_status(cube, :unassigned) and not is_pocket(plan, thickest, cube)
 }
 
 // If no walls are expected, this is the same as `Plan.is_sound`.
-pub spec fn is_sound_but_for_walls(plan: Plan, thickest: thickness.Thickness?) -> Bool {
+pub spec fn is_sound_but_for_walls(plan: Plan, thickest: Thickness?) -> Bool {
   every cube: Cube {
     not plan.has_status(cube, :disputed)
       and not plan.has_status(cube, :outside)
@@ -37,7 +37,7 @@ pub spec fn is_sound_but_for_walls(plan: Plan, thickest: thickness.Thickness?) -
 // Those are loose boxes, which pockets.stet joins into pockets.
 pub type Inspection {
   pub readonly register: Register,
-  pub readonly thickest: thickness.Thickness?,
+  pub readonly thickest: Thickness?,
   pub readonly wall_boxes: List<Box>,
   pub readonly pocket_boxes: List<Box>,
 }
@@ -49,7 +49,7 @@ pub type Inspection {
     @pocket_boxes.count(box => box.has(cube)) == Int(is_pocket(@register.plan, @thickest, cube))
   }
 
-pub fn Inspection.new(take register: Register, thickest: thickness.Thickness?) -> Inspection {
+pub fn Inspection.new(take register: Register, thickest: Thickness?) -> Inspection {
   claim identical(result.register, old register) and result.thickest == thickest
 
   (walls, pockets) = if thickest is some(limit) {
@@ -69,7 +69,7 @@ fn unassigned_boxes(register: Register) -> List<Box> {
   register.lots_with(:unassigned).map(lot => lot.box)
 }
 
-fn walls_and_pockets(plan: Plan, thickest: thickness.Thickness) -> (List<Box>, List<Box>) {
+fn walls_and_pockets(plan: Plan, thickest: Thickness) -> (List<Box>, List<Box>) {
   claim every cube: Cube {
     result.0.count(box => box.has(cube)) == Int(is_wall(plan, thickest, cube))
   }
@@ -90,7 +90,7 @@ fn walls_and_pockets(plan: Plan, thickest: thickness.Thickness) -> (List<Box>, L
 }
 
 // Each unassigned cube is wall or pocket, and not both, and no other cube is either.
-pub proof fn make_up_unassigned(plan: Plan, thickest: thickness.Thickness?) {
+pub proof fn make_up_unassigned(plan: Plan, thickest: Thickness?) {
   claim every cube: Cube {
     Int(is_wall(plan, thickest, cube)) + Int(is_pocket(plan, thickest, cube))
       == Int(plan.has_status(cube, :unassigned))

@@ -1,9 +1,9 @@
 import ./model { Shell, Sketch, Thin }
 import ./samples { Spot, box, plan_of, small_spots, spots_in }
 import ./space { Axis, Span, reach }
-import ./thickness
+import ./thickness { Thickness }
 
-fn inspect(building: Box, claimed: List<Box>, thickest: thickness.Thickness?) -> Inspection {
+fn inspect(building: Box, claimed: List<Box>, thickest: Thickness?) -> Inspection {
   Inspection(Register(plan_of(claimed.map(part => ("a", part)), [building])), thickest)
 }
 

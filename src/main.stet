@@ -13,7 +13,7 @@ import ./plan_file
 import ./register { Register }
 import ./renaming { Renaming }
 import ./volumes
-import ./thickness
+import ./thickness { Thickness }
 
 // Checks who claims each part of a building. Plans are JSON files, in centimeters.
 type Command =
@@ -25,7 +25,7 @@ type Command =
 // The options that every command takes.
 data Options {
   // the thickest wall or slab to expect between inner faces, from 1 to 200
-  walls: thickness.Thickness?,
+  walls: Thickness?,
 }
 
 data CompareOptions {
@@ -48,7 +48,7 @@ data Refused { message: Text }
 
 data Report { text: Text, exit: Exit }
 
-spec fn Report.is_verdict_on(self, plan: Plan, walls: thickness.Thickness?) -> Bool {
+spec fn Report.is_verdict_on(self, plan: Plan, walls: Thickness?) -> Bool {
   passes = if walls is none { plan.is_sound() } else { is_sound_but_for_walls(plan, walls) }
   @exit.code == if passes { 0 } else { 1 }
 }
@@ -96,7 +96,7 @@ fn compare(
   take before: Plan,
   take after: Plan,
   renamings: [Renaming],
-  walls: thickness.Thickness?,
+  walls: Thickness?,
 ) -> Report {
   proved require before.has_distinct_names()
   claim succeeds == renaming.can_apply(renamings, old before, old after)

@@ -21,7 +21,7 @@ pub spec fn fits_between(obstacles: [Box], corner: Cube, thickest: Int) -> Bool 
 
 // The space of all the probes that fit between the obstacles, as boxes that may overlap. A probe
 // fits unless its lowest corner is in an obstacle, or up to `thickest` before one.
-pub fn rooms_between(obstacles: [Box], thickest: thickness.Thickness) -> List<Box> {
+pub fn rooms_between(obstacles: [Box], thickest: Thickness) -> List<Box> {
   claim every cube: Cube {
     takes_in(result, cube) == any corner: Cube {
       is_in_probe(corner, thickest, cube) and fits_between(obstacles, corner, thickest)
@@ -45,7 +45,7 @@ pub fn rooms_between(obstacles: [Box], thickest: thickness.Thickness) -> List<Bo
 }
 
 // The corners of the probes that reach into a box. No probe begins beyond `reach`.
-fn corners_of_probes_in(box: Box, thickest: thickness.Thickness) -> Box {
+fn corners_of_probes_in(box: Box, thickest: Thickness) -> Box {
   claim every corner: Cube {
     if space.everywhere().has(corner) {
       result.has(corner) == any cube: Cube { box.has(cube) and is_in_probe(corner, thickest, cube) }
@@ -68,7 +68,7 @@ fn corners_of_probes_in(box: Box, thickest: thickness.Thickness) -> Box {
 }
 
 // The space of the probes whose corners are in a box.
-fn probes_from(corners: Box, thickest: thickness.Thickness) -> Box {
+fn probes_from(corners: Box, thickest: Thickness) -> Box {
   claim every cube: Cube {
     result.has(cube)
       == any corner: Cube { corners.has(corner) and is_in_probe(corner, thickest, cube) }

@@ -3,7 +3,7 @@ import ./model { Sketch }
 import ./plan { Unit }
 import ./samples { Spot, small_spots }
 import ./space
-import ./thickness
+import ./thickness { Thickness }
 
 fn status_at(sketch: Sketch, spot: Spot) -> Status? {
   count = sketch.claimants(spot).size
@@ -37,7 +37,7 @@ test "volumes are counts of spots" (sketch: Sketch) {
 }
 
 test "one cubic centimeter isn't lost in the largest building" {
-  thickest: thickness.Thickness? = each(none, 200)
+  thickest: Thickness? = each(none, 200)
   speck = Unit { name: "speck", kind: :cellar, boxes: [samples.box_at((0, 0, 0))] }
   register = Register(Plan { building: [space.everywhere()], units: [speck] })
   volumes = of_building(Inspection(register, thickest))
