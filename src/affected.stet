@@ -39,7 +39,7 @@ pub fn add(edit found: Affected, effect: Effect, area: i128) {
 
 // One parcel is transferred as `key` says. The unit has no part in it, but has the other parcel in
 // one of these versions.
-spec fn reaches(
+pub spec fn reaches(
   moved: Parcel,
   other: Parcel,
   versions: [Version],

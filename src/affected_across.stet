@@ -204,19 +204,40 @@ proof fn none_is_made_up(
       affects_in(amendment, version, thickest, change, name)
     }
   } by {
-    keys_tell_apart(parcels[crossing.lower].change, change)
-    keys_tell_apart(parcels[crossing.upper].change, change)
     (from, to) = crossing.ends()
-    prove parcels[crossing.lower].box.has(from) and parcels[crossing.upper].box.has(to)
+    (below, above) = (parcels[crossing.lower], parcels[crossing.upper])
+    prove below.box.has(from) and above.box.has(to)
     prove have_wall_between(plan, thickest, from, to)
       and have_wall_between(plan, thickest, to, from)
-    (below, above) = (parcels[crossing.lower].change, parcels[crossing.upper].change)
-    prove below.describes(amendment.before, amendment.after, from)
-      and above.describes(amendment.before, amendment.after, to)
-    prove below.holding(version).claimants.has(name) == plan.gives(name, from)
-      and above.holding(version).claimants.has(name) == plan.gives(name, to)
     prove plan.is_claimed(from) and plan.is_claimed(to)
-    prove affects_at(amendment, version, thickest, change, name, from, to)
-      or affects_at(amendment, version, thickest, change, name, to, from)
+    reach_is_real(amendment, version, thickest, change, name, below, above, from, to)
+    reach_is_real(amendment, version, thickest, change, name, above, below, to, from)
+  }
+}
+
+proof fn reach_is_real(
+  amendment: Amendment,
+  version: Version,
+  thickest: Int,
+  change: Change,
+  name: Text,
+  moved: Parcel,
+  other: Parcel,
+  cube: Cube,
+  beyond: Cube,
+) {
+  spec plan = amendment.plan(version)
+
+  require moved.change.describes(amendment.before, amendment.after, cube)
+  require other.change.describes(amendment.before, amendment.after, beyond)
+  require plan.is_claimed(cube), have_wall_between(plan, thickest, cube, beyond)
+
+  claim if affected.reaches(moved, other, [version], change.key(), name) {
+    affects_in(amendment, version, thickest, change, name)
+  }
+
+  keys_tell_apart(moved.change, change)
+  prove if affected.reaches(moved, other, [version], change.key(), name) {
+    affects_at(amendment, version, thickest, change, name, cube, beyond)
   }
 }
