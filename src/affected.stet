@@ -80,8 +80,17 @@ pub fn between(
     }
   }
 
-  effects_of(parcels[lower], parcels[upper], axis, versions, is_unit_lower: false)
-    + effects_of(parcels[upper], parcels[lower], axis, versions, is_unit_lower: true)
+  (below, above) = (parcels[lower], parcels[upper])
+  var effects = List<Effect>()
+  if below.change.is_transfer() {
+    effects = effects_of(below, above, axis, versions, is_unit_lower: false)
+  }
+
+  if above.change.is_transfer() {
+    effects.append(effects_of(above, below, axis, versions, is_unit_lower: true))
+  }
+
+  effects
 }
 
 fn effects_of(
@@ -91,15 +100,16 @@ fn effects_of(
   versions: [Version],
   is_unit_lower: Bool,
 ) -> List<Effect> {
+  proved require moved.change.is_transfer()
   claim every key: ChangeKey {
     every name: Text {
       includes(result, key, name) == reaches(moved, other, versions, key, name)
     }
   }
 
-  if not moved.change.is_transfer() { return [] }
-
-  others = claimants_in(other.change, versions).difference(moved.change.claimants()).keys()
+  Change { before, after } = moved.change
+  var others = claimants_in(other.change, versions)
+  others.retain(name => not before.claimants.has(name) and not after.claimants.has(name))
   others.map(name => Effect { transfer: moved.change.key(), name, axis, is_unit_lower })
 }
 

@@ -129,19 +129,28 @@ fn at_crossings(parcels: [Parcel], version: Version, all: [Crossing]) -> List<Pa
   }
 
   var patches = List<Patch>()
-  for crossing in all { patches.append(at_crossing(parcels, version, crossing)) }
+  for crossing in all { add_crossing(edit patches, parcels, version, crossing) }
   patches
 }
 
-fn at_crossing(parcels: [Parcel], version: Version, crossing: Crossing) -> List<Patch> {
+fn add_crossing(
+  edit patches: List<Patch>,
+  parcels: [Parcel],
+  version: Version,
+  crossing: Crossing,
+) {
   claim every key: ChangeKey {
     every name: Text {
-      has_patch(result, key, name) == is_found_at(parcels, version, crossing, key, name)
+      has_patch(patches, key, name)
+        == (has_patch(old patches, key, name) or is_found_at(parcels, version, crossing, key, name))
     }
   }
 
   effects = affected.between(parcels, crossing.lower, crossing.upper, crossing.axis, [version])
-  effects.map(effect => Patch { effect, skin: skin_of(crossing, effect.is_unit_lower) })
+  for effect in take effects {
+    skin = skin_of(crossing, effect.is_unit_lower)
+    patches.push(Patch { effect, skin })
+  }
 }
 
 fn skin_of(crossing: Crossing, is_unit_lower: Bool) -> Box {
