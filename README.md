@@ -1,37 +1,20 @@
 # Apartment Volume Boundary Register
 
-Checks the three-dimensional extents of a building's apartments, cellars and common areas. It finds
-double claims, unassigned pockets and shared walls and floors, and lists the space that changes
-hands between two versions of a plan. All of its arithmetic is in whole centimeters, and nothing is
-rounded.
+This command is for a notary who receives plans that divide a building into apartments, cellars and
+common areas. It checks that a plan gives each part of the building to exactly one of those units,
+and finds the walls and floors that they share. When a plan is amended, it lists the space that
+changes hands and the neighbors who are affected. All of its arithmetic is in whole centimeters, and
+nothing is rounded.
 
-## Running it
+Build it from the project's top folder, where the examples below are run too:
 
     stet build -o tmp/register
-    tmp/register check examples/draft.json
-    tmp/register boxes examples/draft.json
-    tmp/register compare examples/draft.json examples/amended.json
-    tmp/register check --walls 30 examples/inner_faces.json
 
-| Command | Prints | Ends with 1 if |
-|-|-|-|
-| `check PLAN` | volumes, double claims, unassigned pockets, claims outside the building, and shared walls and floors ([example](examples/draft.check.txt)) | any space is disputed, unassigned, or claimed outside the building |
-| `boxes PLAN` | the building as exact boxes, and who claims each ([example](examples/draft.boxes.txt)) | |
-| `compare BEFORE AFTER` | transfers, what each unit gains and loses, the affected neighbors, and new and abolished units ([example](examples/compare.txt)) | space changes hands, the building's extent changes, or a unit changes kind or is renamed |
+## Checking a plan
 
-A command ends with 2 if a plan or the command line is wrong, with 3 if its output couldn't be
-written, with 141 if a pipe's reader went away, and otherwise with 0.
-
-Each command takes `--walls CM`, for [a plan that leaves room for walls](#walls-and-slabs).
-A second `--walls` is refused, even with the same value.
-`compare` also takes `--renamed OLD=NEW`, for [a unit that has a new name](#renamed-units).
-
-In a table of areas, Floor and Ceiling are those of the unit in the first column.
-
-## Plans
-
-A plan is a JSON file. The building and each unit are made of parts, and a part is an outline with
-the heights of its floor and its ceiling. This one has a flat on split levels, above a cellar:
+A plan is a JSON file that gives the building and each unit as outlines, with the heights of their
+floors and ceilings. In [examples/small.json](examples/small.json), two flats stand above a cellar,
+and Flat 2 has a room on the cellar's level:
 
 ```json
 {
@@ -40,15 +23,113 @@ the heights of its floor and its ceiling. This one has a flat on split levels, a
   ],
   "units": [
     { "name": "Flat 1", "kind": "apartment", "parts": [
-      { "floor": 0, "ceiling": 300, "outline": [[0,0], [400,0], [400,600], [0,600]] },
-      { "floor": -250, "ceiling": 300, "outline": [[400,0], [800,0], [800,600], [400,600]] }
+      { "floor": 0, "ceiling": 300, "outline": [[0,0], [420,0], [420,600], [0,600]] }
     ] },
-    { "name": "Cellar 1", "kind": "cellar", "parts": [
-      { "floor": -250, "ceiling": 0, "outline": [[0,0], [400,0], [400,600], [0,600]] }
+    { "name": "Flat 2", "kind": "apartment", "parts": [
+      { "floor": 0, "ceiling": 300, "outline": [[400,0], [800,0], [800,600], [400,600]] },
+      { "floor": -250, "ceiling": 0, "outline": [[500,0], [800,0], [800,600], [500,600]] }
+    ] },
+    { "name": "Cellar", "kind": "cellar", "parts": [
+      { "floor": -250, "ceiling": 0, "outline": [[0,0], [450,0], [450,600], [0,600]] }
     ] }
   ]
 }
 ```
+
+The plan has two mistakes, and `check` finds both. The flats overlap by 20 cm, and nobody has the
+50 cm between the cellar and Flat 2's lower room.
+
+```console
+$ tmp/register check examples/small.json
+Volumes (m³)
+  Singly claimed  252.900000
+  Disputed          3.600000
+  Unassigned        7.500000
+  Building        264.000000
+
+Units (m³)
+  Unit    Kind       Singly claimed  Disputed   Outside
+  Flat 1  apartment       72.000000  3.600000  0.000000
+  Flat 2  apartment      113.400000  3.600000  0.000000
+  Cellar  cellar          67.500000  0.000000  0.000000
+
+Double claims
+  "Flat 1" and "Flat 2": 3.600000 m³
+    x 400 to 420, y 0 to 600, z 0 to 300
+
+Unassigned pockets
+  Pocket 1, next to "Cellar" and "Flat 2": 7.500000 m³
+    x 450 to 500, y 0 to 600, z -250 to 0
+
+Claims outside the building
+  None
+
+Shared walls and floors (m²)
+  Unit    Neighbor    Wall    Floor  Ceiling
+  Flat 1  Cellar    0.0000  25.2000   0.0000
+  Flat 2  Cellar    0.0000   3.0000   0.0000
+  Cellar  Flat 1    0.0000   0.0000  25.2000
+  Cellar  Flat 2    0.0000   0.0000   3.0000
+```
+
+In a table of areas, Floor and Ceiling are those of the unit in the first column.
+
+## Comparing two versions
+
+[examples/small_amended.json](examples/small_amended.json) mends both mistakes: Flat 1 gives up the
+overlap, and the cellar takes in the gap. Give `compare` the earlier version and then the later one:
+
+```console
+$ tmp/register compare examples/small.json examples/small_amended.json
+Transfers
+  Transfer 1, from nobody to "Cellar": 7.500000 m³
+    x 450 to 500, y 0 to 600, z -250 to 0
+  Transfer 2, from "Flat 1" and "Flat 2" to "Flat 2": 3.600000 m³
+    x 400 to 420, y 0 to 600, z 0 to 300
+
+Units that gain or lose space (m³)
+  Unit       Before    Gained      Lost      After
+  Flat 1  75.600000  0.000000  3.600000  72.000000
+  Cellar  67.500000  7.500000  0.000000  75.000000
+
+Affected neighbors (m²)
+  Neighbor  Transfer     Wall   Floor  Ceiling
+  Flat 2           1  15.0000  3.0000   0.0000
+  Cellar           2   0.0000  0.0000   1.2000
+```
+
+A transfer is any change in who claims some space, including one from or to nobody, and one that
+begins or settles a dispute. Drawing the same space with other outlines is never a transfer. An
+affected neighbor shares a face with a transfer's space and has no part in that transfer, though it
+may have a part in another.
+
+A report may also have sections for changes to the building alone, new and abolished units, changes
+of kind and changes of name, in that order. If a unit is in only one version, its kind is given,
+since that decides whose consent is needed. Abolished units come first, and each group is in its own
+plan's order:
+
+    New and abolished units
+      "Laundry": abolished (common)
+      "Flat 2": new (apartment)
+
+## The commands
+
+| Command | It prints | It ends with 1 if |
+|-|-|-|
+| `check PLAN` | volumes, double claims, unassigned pockets, claims outside the building, and shared walls and floors ([example](examples/draft.check.txt)) | any space is disputed, unassigned, or claimed outside the building |
+| `boxes PLAN` | the building as exact boxes, and who claims each ([example](examples/draft.boxes.txt)) | |
+| `compare BEFORE AFTER` | transfers, what each unit gains and loses, the affected neighbors, and new and abolished units ([example](examples/compare.txt)) | space changes hands, the building's extent changes, or a unit changes kind or is renamed |
+
+A command ends with 2 if a plan or the command line is wrong, with 3 if its output couldn't be
+written, with 141 if a pipe's reader went away, and otherwise with 0.
+
+Each command takes `--walls CM`, for [a plan that leaves room for walls](#walls-and-slabs). A second
+`--walls` is refused, even with the same value. `compare` also takes `--renamed OLD=NEW`, for
+[a unit that has a new name](#renamed-units).
+
+### Writing a plan
+
+The building and each unit are made of parts, and a part is an outline with a floor and a ceiling.
 
 - Numbers are whole centimeters, from -10¹² to 10¹². One may have a point and then only zeros, as in
   `300.0`. Any other fraction is refused, however small, and so is any exponent.
@@ -65,42 +146,28 @@ the heights of its floor and its ceiling. This one has a flat on split levels, a
   to U+2069), even as an escape, since one can make "Flat 12" look like "Flat 21". Hebrew and Arabic
   names without them are accepted. But some displays mirror a table row that has such a name, so
   that its numbers stand under the wrong headings.
-- Names lose their other invisible characters, including Persian non-joiners and variation
-  selectors. So a report may write a name differently, and names that differ only in those are equal.
+- Names lose the other invisible characters that Unicode calls ignorable, including Persian
+  non-joiners and variation selectors. So a report may write a name differently, and names that
+  differ only in those are equal.
 
-`check` takes 3 to 9 seconds on a tower of 100,000 flats. Units that overlap heavily cost more,
-since every different set of claimants is listed, and so do thousands that lie in rings around one
-another. A slope can be drawn in steps of 1 cm, as flat layers, upright bands or overlapping
-contours. Each command takes at most 3 seconds and 200 MB on 9,800 flats on a hillside, or on a
-terrace of 100 houses with such roofs.
+### Walls and slabs
 
-A diagonal wall and a slope in one unit can print very many boxes, even where they never meet: up to
-one for each step of the wall and each step of the slope. So use steps of about 10 cm there.
+If flats are drawn to their inner faces, give `--walls CM`, where CM is the thickest wall or slab to
+expect, as a whole number from 1 to 200. This example has a forgotten cupboard, which is the one
+pocket in its [report](examples/inner_faces.check.txt):
 
-## Walls and slabs
+    tmp/register check --walls 30 examples/inner_faces.json
 
-If flats are drawn to their inner faces, give `--walls CM`: the thickest wall or slab to expect, as
-a whole number from 1 to 200. Here, the outer walls and the slabs are 30 cm thick, and the wall
-between the flats is 20 cm:
-
-```json
-{
-  "building": [
-    { "floor": 0, "ceiling": 310, "outline": [[0,0], [1080,0], [1080,660], [0,660]] }
-  ],
-  "units": [
-    { "name": "Flat 1", "kind": "apartment", "parts": [
-      { "floor": 30, "ceiling": 280, "outline": [[30,30], [430,30], [430,630], [30,630]] }
-    ] },
-    { "name": "Flat 2", "kind": "apartment", "parts": [
-      { "floor": 30, "ceiling": 280, "outline": [[450,30], [1050,30], [1050,630], [450,630]] }
-    ] }
-  ]
-}
-```
-
-`check --walls 30` finds no pocket in it, and ends with 0. A larger [plan](examples/inner_faces.json)
-has a forgotten cupboard, which is the one pocket in its [report](examples/inner_faces.check.txt).
+- Unassigned space is in a pocket wherever it lies in a wholly unassigned cube with edges of CM + 1.
+  So a pocket takes in the walls around it, as far as such cubes reach. The rest is wall.
+- One unit faces another where a line along an axis leaves it, crosses 1 to CM centimeters that are
+  all unassigned, and enters the other. That doesn't make them neighbors.
+- `check` splits the unassigned volume into walls and pockets, lists only the pockets, and ends with
+  the units that face each other. A pair's Thinnest is its shortest crossing, through a wall or a
+  slab. Walls alone don't make it end with 1.
+- `boxes` labels wall `nobody (wall)`.
+- `compare` adds the units that a transfer's space faces, in a version in which that space is
+  claimed, unless the transfer names them. An area that both versions give counts once.
 
 **A mistaken gap of CM or less passes as wall,** however long and high it is. So give the smallest
 CM that fits the building, and look at the Thinnest column, where a slip of 1 cm stands out.
@@ -109,34 +176,7 @@ Thinnest doesn't show a slip that widens part of a wall.
 CM is measured along the axes. A 25 cm wall at 45° needs `--walls 36`, or the unit beyond it is
 missed.
 
-- Unassigned space is in a pocket wherever it lies in a wholly unassigned cube with edges of CM + 1.
-  So a pocket takes in the walls around it, as far as such cubes reach. The rest is wall.
-- One unit faces another where a line along an axis leaves it, crosses 1 to CM centimeters that are
-  all unassigned, and enters the other. That doesn't make them neighbors.
-- `check` splits the unassigned volume into walls and pockets, lists only the pockets, and ends with
-  the units that face each other. Walls alone don't make it end with 1.
-- `boxes` labels wall `nobody (wall)`.
-- `compare` adds the units that a transfer's space faces, in a version in which that space is
-  claimed, unless the transfer names them. An area that both versions give counts once.
-
-With the option, each command takes about a second on a tower of 10,000 flats, and 7 to 10 on one
-of 100,000. It takes about three times as long if each flat is drawn as four rooms, or if CM is so
-small that the walls are pockets. A large CM is slow under a hipped slope that has a pocket above
-it: with 3,000 steps, `check` takes 1 second at 30, and 11 at 200.
-
-## New and abolished units
-
-If a unit is in only one version, `compare` gives its kind, since that decides whose consent is
-needed. Abolished units come first, and each group is in its own plan's order:
-
-    New and abolished units
-      "Laundry": abolished (common)
-      "Flat 2": new (apartment)
-
-The section follows any changes to the building alone, and comes before any changes of kind.
-Renamings apply first, so a renamed unit is neither new nor abolished.
-
-## Renamed units
+### Renamed units
 
 To `compare`, a unit with a new name is a new unit, and all of its space is a transfer. To follow it
 instead, give `--renamed OLD=NEW` for each unit that's called OLD in the earlier plan and NEW in the
@@ -153,7 +193,8 @@ names, so that wall is its only transfer. It ends with:
       "Flat 4": formerly "Flat 3"
 
 - A new name has to be registered, so `compare` ends with 1 even if nothing else differs.
-- All renamings apply at once, in any order. The later plan may give OLD to a new unit.
+- All renamings apply at once, in any order, and before the plans are compared. So a renamed unit is
+  neither new nor abolished, and the later plan may give OLD to a new unit.
 - The value is split at its first `=`, so OLD can't have one. Both names are tidied and checked like
   those in a plan, and then matched exactly.
 - A renaming that can't be applied ends with 2, and no report. OLD has to be in the earlier plan and
@@ -163,12 +204,37 @@ names, so that wall is its only transfer. It ends with:
 - Since a renaming can't take an abolished unit's name, when numbers close up after a merger, all
   those flats show as transfers.
 
-## What's proved, and what's tested
+## Speed and memory
+
+| Plan | What it takes |
+|-|-|
+| A tower of 100,000 flats | `check` takes 3 to 9 seconds. With `--walls`, each command takes 7 to 10. |
+| A tower of 10,000 flats | With `--walls`, each command takes about a second. |
+| 9,800 flats on a hillside | Each command takes at most 3 seconds and 200 MB. |
+| A terrace of 100 houses, with roofs in steps of 1 cm | Each command takes at most 3 seconds and 200 MB. |
+
+A slope can be drawn in steps of 1 cm, as flat layers, upright bands or overlapping contours. These
+plans cost more:
+
+- Units that overlap heavily are slow, since every different set of claimants is listed. So are
+  thousands that lie in rings around one another.
+- A diagonal wall and a slope in one unit can print very many boxes, even where they never meet: up
+  to one for each step of the wall and each step of the slope. So use steps of about 10 cm there.
+- With `--walls`, a tower takes about three times as long if each flat is drawn as four rooms, or if
+  CM is so small that the walls are pockets.
+- A large CM is slow under a hipped slope that has a pocket above it. With 3,000 steps, `check` takes
+  1 second at 30, and 11 at 200.
+
+## What's proved, and what's only tested
+
+It's proved that the program finds every double claim, gap, neighbor and transfer, that it makes none
+up, and that the volumes add up. Reading the file, deciding whether two spellings are the same name,
+measuring areas, and putting the findings into the report are only tested.
+
+### Proved
 
 The rules below are proved of what the program finds in a plan, and of its exit code. They hold for
-plans of any size, but don't say that a command finishes, or that it never crashes. Reading the
-file, deciding whether two spellings are the same name, measuring areas, and writing the findings
-into the report are only tested.
+plans of any size, but don't say that a command finishes, or that it never crashes.
 
 **Numbers**
 - A number's text is accepted if and only if it's a whole number in range, with no exponent and only
@@ -208,7 +274,7 @@ into the report are only tested.
 - What each unit keeps, gains and loses are true counts, and the changes of kind are exactly those
   between the plans.
 - The units that are found to be new or abolished are exactly those whose names the other plan
-  doesn't have. That each is printed, with the right word and kind, is only tested.
+  doesn't have, each with its own kind. That each is printed is only tested.
 
 **With `--walls`**
 - The pockets are exactly the space that lies in a wholly unassigned cube with edges of CM + 1. The
@@ -222,7 +288,7 @@ into the report are only tested.
   space faces in a version in which that space is claimed.
 - All that's said above of claimants, neighbors and transfers holds with the option too.
 
-**With `--renamed`**, once each value has been read as two different names
+**With `--renamed`.** These hold once each value has been read as two different names.
 - The renamings are accepted if and only if each OLD is in the earlier plan, each NEW is in the
   later one, neither is given twice, and no earlier unit that keeps its name has one of the new
   names, even in another case.
@@ -232,7 +298,7 @@ into the report are only tested.
 - If there's a renaming, the report ends with the section "Changes of name". That every renaming is
   printed there, with the right names, is only tested.
 
-**Exit codes**, once the plans and renamings are accepted and the whole report is written
+**Exit codes.** These hold if the plans and renamings are accepted, and the whole report is written.
 - `check` ends with 0 if each cubic centimeter of the building has exactly one claimant and nothing
   outside it has any, and otherwise with 1. With `--walls`, wall needs no claimant.
 - `compare` prints just "No space changes hands." and ends with 0 if the building, each unit's space
@@ -244,7 +310,8 @@ into the report are only tested.
 Generated plans go from JSON through each command, and the printed report is read back and compared
 with a model that looks at one cell of a grid at a time. They have up to about 30 units, with jagged
 outlines and shafts, on an uneven grid of 8 by 8 by 4 cells that's from 12 cm across to the largest
-allowed, and are tried with and without `--walls` and `--renamed`. That covers what isn't proved:
+allowed, and are tried with and without `--walls` and `--renamed`. They cover these jobs, which
+aren't proved:
 
 - writing the findings as text: which go in each section, their order, names and numbers
 - the areas of shared walls and floors, those that affected neighbors share with a transfer, and
@@ -263,3 +330,49 @@ walls, a renumbering of all of them, a diagonal wall with 100,000 corners, slope
 a roof with an annex, a hillside, a staggered terrace, a sloping car park, and generated sites that
 mix such structures. Memory is only measured by hand. Arithmetic and indexes that the compiler can't
 prove safe are checked as the program runs, so a slip there stops it.
+
+## A guide to the modules
+
+The code is in src/. main.stet is the command line, and the only module that reads files or prints.
+Every command takes its plans through these steps:
+
+1. plan_file.stet reads the JSON, with number.stet for numbers and names.stet for names.
+   outline.stet turns each part into **boxes** (space.stet), by way of the **strips** that its sides
+   enclose (strips.stet). That gives a **plan** (plan.stet), whose boxes may overlap.
+2. A **piece** is one of those boxes with a label, which says whether it's the building's or a unit's.
+3. division.stet joins each label's pieces into an **extent**, which is the label with its **shape**
+   (shape.stet). A shape is a list of weighted **vertices** (vertex.stet), which don't depend on how
+   the space was drawn.
+4. It then cuts space, where cuts.stet advises, until it has **cells**: boxes that don't overlap,
+   each with the labels that cover all of it.
+5. For one plan, register.stet makes each cell a **lot**, whose **holding** says who claims it and
+   whether it's in the building. For two plans, amendment.stet makes each cell a **parcel**, whose
+   **change** is its holding before and after.
+6. Lots and parcels are too finely cut to print. So tidy.stet gathers those that are alike into a
+   **group**, and redraws it with few boxes, as the **blocks** of blocks.stet. A group of lots is a
+   **region**, and a group of parcels is a **difference**, such as a transfer.
+
+The commands then find what they report, and a module whose name ends in `_report` lays it out, in
+the words of wording.stet.
+
+- For `check` and `boxes`, inspection.stet divides the unassigned space into wall and the boxes of
+  pockets, by where a **probe** fits (probe.stet). That's a cube of 1 cm more than the thickest wall
+  (thickness.stet).
+- `check` takes its totals from volumes.stet, and has pockets.stet join those boxes into **pockets**.
+  neighbors.stet finds shared walls at the **contacts** between lots (faces.stet), and facing.stet
+  finds the units at the two ends of each **crossing** of a wall (crossings.stet).
+- `boxes` prints the regions and walls of listing.stet.
+- `compare` applies the renamings (renaming.stet), and comparison.stet collects the amendment's
+  findings and gives the verdict. affected.stet has the rule for who's affected, which
+  affected_beside.stet applies at contacts and affected_across.stet at crossings.
+
+Three modules serve the others: cover.stet finds the space between boxes, cluster.stet says whether
+a box touches any of many, and measure.stet defines a volume for the proofs.
+
+A module's tests are beside it, and share samples.tests and the slow model in model.tests. The tests
+in src/end_to_end/ run whole commands, with a file for each subject. There, grid.tests generates
+plans, and printed.tests is the model that their reports are checked against. The scripts in test/
+run the built program on the examples and time it on large plans. To check everything, run:
+
+    stet prove --thorough
+    stet test --thorough --scripts

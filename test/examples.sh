@@ -27,6 +27,20 @@ diff "$examples/renumbered.compare.txt" out
 run 1 check --walls 30 "$examples/inner_faces.json"
 diff "$examples/inner_faces.check.txt" out
 
+# README.md shows these two reports, each below its command.
+expect_shown() {
+  awk -v command="\$ tmp/register $1" '/^```/ { is_in = 0 } is_in; $0 == command { is_in = 1 }' \
+    "$examples/../README.md" | diff - out
+}
+
+run 1 check "$examples/small.json"
+expect_shown "check examples/small.json"
+
+run 1 compare "$examples/small.json" "$examples/small_amended.json"
+expect_shown "compare examples/small.json examples/small_amended.json"
+
+run 0 check "$examples/small_amended.json"
+
 # A report that couldn't be written mustn't pass for a clean one.
 if [ -w /dev/full ]; then
   code=0
