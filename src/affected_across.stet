@@ -216,9 +216,6 @@ proof fn none_is_made_up(
     (from, to) = crossing.ends()
     (below, above) = (parcels[crossing.lower], parcels[crossing.upper])
     prove below.box.has(from) and above.box.has(to)
-    prove have_wall_between(plan, thickest, from, to)
-      and have_wall_between(plan, thickest, to, from)
-    prove plan.is_claimed(from) and plan.is_claimed(to)
     reach_is_real(amendment, version, thickest, change, name, below, above, from, to)
     reach_is_real(amendment, version, thickest, change, name, above, below, to, from)
   }
@@ -245,7 +242,6 @@ proof fn reach_is_real(
     affects_in(amendment, version, thickest, change, name)
   }
 
-  keys_tell_apart(moved.change, change)
   prove if affected.reaches(moved, other, [version], change.key(), name) {
     affects_at(amendment, version, thickest, change, name, cube, beyond)
   }
